@@ -1,0 +1,22 @@
+# Notes
+
+## Open questions
+- **May a log keep its epoch boundaries when its entries are compacted?** The spec doesn't say. Here
+  it does, at 24 bytes for each epoch. Without them nobody can tell whether a snapshot holds a
+  follower's committed entries or overwrites them, so rule 3 would be a guess. The price is that a
+  system which has already thrown its old boundaries away can't use this package on those logs.
+- **Who stops a deposed leader?** The caller. A log doesn't show who leads now, since a rightful
+  leader may not have written anything yet, so the package believes whoever it's told is the leader.
+- **Whose word is it that an entry is committed?** The follower's own commit mark.
+
+## Rules that must always hold
+They are about logs in which each epoch had one leader, so that two logs with the same epoch at the
+same offset are the same up to there.
+
+1. After a repair, the follower's log matches the leader's.
+2. No entry that the two shared is cut, unless a snapshot replaces it.
+3. A committed entry is never discarded. Such a plan is refused, and a refusal changes nothing.
+4. A snapshot is chosen only when the follower needs an entry that the leader no longer retains.
+5. Every entry that the follower loses and the leader never had is handed back, and no other.
+6. The exchange is short, and finds exactly the shared prefix, however much either log has compacted.
+7. A late or repeated message never makes a repair cut in the wrong place.
