@@ -1,0 +1,102 @@
+// Which epoch wrote each entry of a log, stored as one run for each epoch.
+
+// A number that rises whenever leadership changes. Raft calls it a term.
+pub type Epoch = u64
+
+// An entry's place in its log, counted from 0. A range includes its start and leaves out its end.
+pub type Offset = Int where it >= 0
+
+// The entries of a log that were written in one epoch.
+pub data Run { epoch: Epoch, start: Offset, end: Offset } where start < end
+
+// Covers every entry that a log has, including those that have been compacted away.
+pub type History { pub readonly runs: List<Run> }
+  claim are_consecutive(@runs)
+
+// The runs start at 0 and leave no gaps, and their epochs rise.
+spec fn are_consecutive(runs: [Run]) -> Bool {
+  (runs.size == 0 or runs[0].start == 0) and every i in 1..runs.size {
+    runs[i - 1].end == runs[i].start and runs[i - 1].epoch < runs[i].epoch
+  }
+}
+
+pub type AppendError = epoch_went_back(epoch: Epoch, latest: Epoch) | out_of_offsets
+
+AppendError is Shown {
+  fn text(self) -> Text {
+    match self {
+      :epoch_went_back(epoch, latest) => "epoch {epoch} can't follow epoch {latest}"
+      :out_of_offsets => "the log has run out of offsets"
+    }
+  }
+}
+
+pub fn History.new() -> History {
+  claim result.end() == 0
+
+  History { runs: [] }
+}
+
+// The offset that the next entry will get.
+pub fn History.end(self) -> Offset { @runs.last()?.end else 0 }
+
+pub fn History.last_epoch(self) -> Epoch? {
+  claim result == @epoch_at(@end() - 1)
+
+  @runs.last()?.epoch
+}
+
+pub fn History.epoch_at(self, offset: Int) -> Epoch? { @run_at(offset)?.epoch }
+
+pub fn History.run_at(self, offset: Int) -> Run? {
+  claim (result is not none) == (0 <= offset < @end())
+  claim if result is some(run) { @runs.has(run) and run.start <= offset < run.end }
+  claim every run in @runs {
+    if run.start <= offset < run.end { result == run }
+  }
+
+  proof runs_are_ordered(@runs)
+  if not 0 <= offset < @end() { return none }
+  @runs[@runs.partition_point(run => run.end <= offset)]
+}
+
+pub fn History.append(edit self, epoch: Epoch, count: Offset) fails AppendError {
+  spec goes_back = (old self).last_epoch() is some(latest) and epoch < latest
+
+  claim fails == (goes_back or (old self).end() + count > Int.max_value())
+  claim if fails { self == old self } else { @end() == (old self).end() + count }
+  claim every offset in 0..(old self).end() { @epoch_at(offset) == (old self).epoch_at(offset) }
+  claim every offset in (old self).end()..@end() { @epoch_at(offset) == epoch }
+
+  if @last_epoch() is some(latest) and epoch < latest { fail :epoch_went_back(epoch, latest) }
+  if count == 0 { return }
+
+  start = @end()
+  end = start.checked_add(count) else fail :out_of_offsets
+  if @last_epoch() == epoch {
+    @runs[@runs.size - 1].end = end
+  } else {
+    @runs.push(Run { epoch, start, end })
+  }
+}
+
+// The history of the entries before `end`.
+pub fn History.prefix(self, end: Offset) -> History {
+  require end <= @end()
+  claim result.end() == end
+  claim every offset in 0..end { result.epoch_at(offset) == @epoch_at(offset) }
+
+  proof runs_are_ordered(@runs)
+  if end == 0 { return History.new() }
+  last = @runs.partition_point(run => run.end < end)
+  History { runs: @runs[..last] + [Run { ..@runs[last], end }] }
+}
+
+proof fn runs_are_ordered(runs: [Run]) {
+  require are_consecutive(runs)
+  claim every j in 0..runs.size {
+    every i in 0..j {
+      runs[i].end <= runs[j].start and runs[i].epoch < runs[j].epoch
+    }
+  }
+}
