@@ -4,9 +4,13 @@
 pub module
 
 import ./core/history
+import ./core/summary
 
 pub type Epoch = history.Epoch
 pub type Offset = history.Offset
 pub type Run = history.Run
 pub type History = history.History
 pub type AppendError = history.AppendError
+
+pub type Summary = summary.Summary
+pub type OutOfRange = summary.OutOfRange

@@ -1,0 +1,65 @@
+// All that planning a repair needs to know about a log. It holds no entries, so it can be kept
+// beside a log in any kind of storage.
+
+import ./history { AppendError, Epoch, History, Offset }
+
+pub type Summary {
+  pub readonly history: History,
+  // The entries before this offset have been compacted away.
+  pub readonly retained_from: Offset,
+  // The snapshot stands for the entries before this offset. It's 0 if there's no snapshot.
+  pub readonly snapshot_end: Offset,
+  // The entries before this offset are committed.
+  pub readonly committed: Offset,
+}
+  // Each entry is retained or in the snapshot, and a snapshot holds only committed entries.
+  claim @retained_from <= @snapshot_end <= @committed <= @history.end()
+
+// An offset wasn't between `lowest` and `highest`, which are both allowed.
+pub data OutOfRange { offset: Offset, lowest: Offset, highest: Offset }
+
+OutOfRange is Shown {
+  fn text(self) -> Text { "offset {@offset} isn't between {@lowest} and {@highest}" }
+}
+
+pub fn Summary.new() -> Summary {
+  claim result.end() == 0
+
+  Summary { history: History.new(), retained_from: 0, snapshot_end: 0, committed: 0 }
+}
+
+// The offset that the next entry will get.
+pub fn Summary.end(self) -> Offset { @history.end() }
+
+// This knows the epochs of compacted entries too.
+pub fn Summary.epoch_at(self, offset: Int) -> Epoch? { @history.epoch_at(offset) }
+
+// Records `count` new entries.
+pub fn Summary.append(edit self, epoch: Epoch, count: Offset = 1) fails AppendError {
+  @history.append(epoch, count)
+}
+
+// Marks the entries before `end` as committed. Notices of commits can arrive out of order, so an
+// earlier offset is accepted, and takes nothing back.
+pub fn Summary.commit(edit self, end: Offset) fails OutOfRange {
+  claim fails == (end > @end())
+  claim @committed == if succeeds { max(old @committed, end) } else { old @committed }
+
+  if end > @end() { fail OutOfRange { offset: end, lowest: 0, highest: @end() } }
+  @committed = max(@committed, end)
+}
+
+// Records a snapshot of the entries before `end`, and that all but the last `keep` of them are
+// gone.
+pub fn Summary.compact(edit self, end: Offset, keep: Offset = 0) fails OutOfRange {
+  claim succeeds == (old @snapshot_end <= end <= @committed)
+  claim @history == old @history and @committed == old @committed
+  claim if fails { self == old self } else { @snapshot_end == end }
+
+  if not @snapshot_end <= end <= @committed {
+    fail OutOfRange { offset: end, lowest: @snapshot_end, highest: @committed }
+  }
+
+  @snapshot_end = end
+  @retained_from = max(@retained_from, end - keep)
+}
