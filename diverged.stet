@@ -3,7 +3,9 @@
 
 pub module
 
+import ./core/fork
 import ./core/history
+import ./core/search
 import ./core/summary
 
 pub type Epoch = history.Epoch
@@ -14,3 +16,9 @@ pub type AppendError = history.AppendError
 
 pub type Summary = summary.Summary
 pub type OutOfRange = summary.OutOfRange
+
+pub type Search = search.Search
+pub type Progress = search.Progress
+pub type Question = search.Question
+pub type Answer = search.Answer
+pub type Fork = fork.Fork

@@ -1,0 +1,64 @@
+// The point at which a follower's log parts from its leader's.
+
+import ./history { Epoch, History, Offset, Run }
+import ./summary { Summary }
+
+// What a follower reports after its search. The epochs on both sides of the fork let the leader
+// confirm it, without trusting the answers that led to it.
+pub type Fork {
+  // The two logs share the entries before this offset.
+  pub readonly shared: Offset,
+  // The follower's run that holds the last shared entry, and the epoch of its next entry.
+  pub readonly last_shared: Run?,
+  pub readonly next_epoch: Epoch?,
+  // The follower's log as it was when the search began.
+  pub readonly committed: Offset,
+  pub readonly end: Offset,
+  pub readonly last_epoch: Epoch?,
+}
+  claim @shared <= @end and @committed <= @end
+  claim if @last_shared is some(run) { run.start < @shared <= run.end } else { @shared == 0 }
+  claim (@next_epoch is none) == (@shared == @end)
+
+internal fn Fork.at(follower: Summary, shared: Offset) -> Fork {
+  require shared <= follower.end()
+  claim result.shared == shared and result.committed == follower.committed
+  claim result.describes(follower.history)
+
+  Fork {
+    shared,
+    last_shared: follower.history.run_at(shared - 1),
+    next_epoch: follower.epoch_at(shared),
+    committed: follower.committed,
+    end: follower.end(),
+    last_epoch: follower.history.last_epoch(),
+  }
+}
+
+// Whether a log is the one that this fork was found in.
+internal fn Fork.describes(self, follower: History) -> Bool {
+  @last_shared == follower.run_at(@shared - 1)
+    and @next_epoch == follower.epoch_at(@shared)
+    and @end == follower.end()
+    and @last_epoch == follower.last_epoch()
+}
+
+// Both logs have an entry at this offset, from the same epoch.
+pub spec fn agree_at(a: History, b: History, offset: Offset) -> Bool {
+  a.epoch_at(offset) is some(epoch) and b.epoch_at(offset) == epoch
+}
+
+// The logs agree just before this offset, and not at it.
+pub spec fn part_at(a: History, b: History, offset: Offset) -> Bool {
+  (offset == 0 or agree_at(a, b, offset - 1)) and not agree_at(a, b, offset)
+}
+
+// Wherever the logs agree, they also agree on all that came before. That's Raft's Log Matching
+// Property, and it holds in any cluster that has one leader for each epoch.
+pub spec fn are_related(a: History, b: History) -> Bool {
+  every offset in 0..a.end() {
+    every earlier in 0..offset {
+      if agree_at(a, b, offset) { agree_at(a, b, earlier) }
+    }
+  }
+}
