@@ -5,6 +5,7 @@ pub module
 
 import ./core/fork
 import ./core/history
+import ./core/plan
 import ./core/search
 import ./core/summary
 
@@ -22,3 +23,12 @@ pub type Progress = search.Progress
 pub type Question = search.Question
 pub type Answer = search.Answer
 pub type Fork = fork.Fork
+
+pub type Plan = plan.Plan
+pub type Step = plan.Step
+pub type Refusal = plan.Refusal
+
+// Runs the exchange and makes the plan, for a caller that has both summaries.
+pub fn plan_repair(follower: Summary, leader: Summary) -> Plan fails Refusal {
+  Plan.new(leader, search.find_fork(follower, leader))
+}

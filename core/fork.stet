@@ -62,3 +62,16 @@ pub spec fn are_related(a: History, b: History) -> Bool {
     }
   }
 }
+
+// If an epoch began sooner in one log, the two would disagree just before it began in the other.
+internal proof fn shared_epochs_begin_together(a: History, b: History, offset: Offset) {
+  require are_related(a, b) and agree_at(a, b, offset)
+  claim a.run_at(offset)?.start == b.run_at(offset)?.start
+
+  if a.run_at(offset) is some(in_a) and b.run_at(offset) is some(in_b) {
+    later_start = max(in_a.start, in_b.start)
+    prove if later_start > 0 { agree_at(a, b, later_start - 1) }
+    prove a.epoch_at(in_a.start - 1) != in_a.epoch
+    prove b.epoch_at(in_b.start - 1) != in_b.epoch
+  }
+}

@@ -63,3 +63,16 @@ pub fn Summary.compact(edit self, end: Offset, keep: Offset = 0) fails OutOfRang
   @snapshot_end = end
   @retained_from = max(@retained_from, end - keep)
 }
+
+// Drops the entries from `end` on.
+internal fn Summary.truncate(edit self, end: Offset) {
+  require @committed <= end <= @end()
+
+  @history = @history.prefix(end)
+}
+
+// A log that has a snapshot and nothing else.
+internal fn Summary.of_snapshot(take history: History) -> Summary {
+  end = history.end()
+  Summary { history, retained_from: end, snapshot_end: end, committed: end }
+}

@@ -1,0 +1,174 @@
+// Decides how to repair a follower, or why not to.
+
+import ./fork { Fork, agree_at, are_related, part_at, shared_epochs_begin_together }
+import ./history { Epoch, History, Offset }
+import ./summary { Summary }
+
+// What the follower has to do to its storage.
+pub type Step =
+  // Drop the abandoned entries, which are all those from `start` on.
+  | truncate(start: Offset, end: Offset)
+  // Replace the whole log with the leader's snapshot of the entries before `end`.
+  | install_snapshot(end: Offset)
+  // Append these entries of the leader's.
+  | catch_up(start: Offset, end: Offset)
+
+Step is Shown {
+  fn text(self) -> Text {
+    match self {
+      :truncate(start, end) => "truncate {start}..{end}"
+      :install_snapshot(end) => "install a snapshot of 0..{end}"
+      :catch_up(start, end) => "catch up on {start}..{end}"
+    }
+  }
+}
+
+pub type Refusal =
+  // The leader lacks these entries, which the follower has committed.
+  | would_discard_committed(start: Offset, end: Offset)
+  // This epoch begins at a different offset in each log, so two leaders must have used it, and
+  // entries that look the same may not be.
+  | unrelated_logs(epoch: Epoch)
+  // The follower's log or the leader changed during the repair. Search again.
+  | stale
+
+Refusal is Shown {
+  fn text(self) -> Text {
+    match self {
+      :would_discard_committed(start, end) => "the leader lacks committed entries {start}..{end}"
+      :unrelated_logs(epoch) => "the logs disagree on where epoch {epoch} begins"
+      :stale => "a log has changed since the search began"
+    }
+  }
+}
+
+pub type Plan {
+  pub readonly fork: Fork,
+  // If the follower needs the leader's snapshot, this is the history of the entries in it.
+  pub readonly snapshot: History?,
+  pub readonly leader_end: Offset,
+}
+  claim @fork.committed <= @fork.shared <= @leader_end
+  claim if @snapshot is some(history) { @fork.shared < history.end() <= @leader_end }
+
+// The leader makes the plan, since only it knows which entries it still has.
+pub fn Plan.new(leader: Summary, fork: Fork) -> Plan fails Refusal {
+  claim if succeeds { result.fork == fork and result.is_from(leader) }
+
+  // A snapshot is chosen just when an entry that the follower lacks is no longer retained.
+  claim if succeeds {
+    (result.snapshot is none) == (leader.retained_from <= fork.shared)
+  }
+
+  // Whatever answers led to the fork, it's only accepted if the logs really part there.
+  claim every follower: History {
+    if succeeds and fork.describes(follower) { part_at(follower, leader.history, fork.shared) }
+  }
+
+  // A true fork between related logs is only refused to save a committed entry.
+  claim every follower: History {
+    if fork.describes(follower)
+        and part_at(follower, leader.history, fork.shared)
+        and are_related(follower, leader.history) {
+      if fork.shared < fork.committed { fails :would_discard_committed(_, _) } else { succeeds }
+    }
+  }
+
+  if fork.next_epoch is some(epoch) and leader.epoch_at(fork.shared) == epoch { fail :stale }
+  if fork.last_shared is some(run) {
+    own = leader.history.run_at(fork.shared - 1) else fail :stale
+    if own.epoch != run.epoch { fail :stale }
+    prove every follower: History {
+      if fork.describes(follower) and are_related(follower, leader.history) {
+        own.start == run.start
+      }
+    } by {
+      shared_epochs_begin_together(follower, leader.history, fork.shared - 1)
+    }
+
+    if own.start != run.start { fail :unrelated_logs(run.epoch) }
+  }
+
+  protect_committed(fork.shared, fork.committed)
+  needs_snapshot = fork.shared < leader.retained_from
+  Plan {
+    fork,
+    snapshot: if needs_snapshot { leader.history.prefix(leader.snapshot_end) } else { none },
+    leader_end: leader.end(),
+  }
+}
+
+fn protect_committed(shared: Offset, committed: Offset) fails Refusal {
+  if shared < committed { fail :would_discard_committed(shared, committed) }
+}
+
+// The offset of the first entry that the leader has to send.
+pub fn Plan.catch_up_from(self) -> Offset { @snapshot?.end() else @fork.shared }
+
+// The steps in order, without any that would do nothing. So there are none if the logs match.
+pub fn Plan.steps(self) -> List<Step> {
+  claim end_after(result, @fork.end) == @leader_end
+  claim every step in result {
+    if step is :truncate(start, _) { start == @fork.shared }
+  }
+
+  claim result.any(step => step is :truncate(_, _)) == (@fork.shared < @fork.end)
+  claim result.any(step => step is :install_snapshot(_)) == (@snapshot is not none)
+
+  var steps = List<Step>()
+  if @fork.shared < @fork.end { steps.push(:truncate(@fork.shared, @fork.end)) }
+  if @snapshot is some(history) { steps.push(:install_snapshot(history.end())) }
+  if @catch_up_from() < @leader_end { steps.push(:catch_up(@catch_up_from(), @leader_end)) }
+  steps
+}
+
+// Fails if the follower has appended since its search, or committed an entry that would be cut.
+pub fn Plan.check(self, follower: Summary) fails Refusal {
+  claim succeeds == (@fork.describes(follower.history) and follower.committed <= @fork.shared)
+
+  if not @fork.describes(follower.history) { fail :stale }
+  protect_committed(@fork.shared, follower.committed)
+}
+
+// Checks the plan, and records its truncation and its snapshot in the follower's summary. The
+// catch-up is left to ordinary appends, so that the entries can arrive a few at a time.
+pub fn Plan.prepare(self, edit follower: Summary) fails Refusal {
+  spec before = old follower
+
+  claim succeeds == (@fork.describes(before.history) and before.committed <= @fork.shared)
+  claim if fails { follower == before } else { follower.end() == @catch_up_from() }
+  claim follower.committed >= before.committed
+  claim if succeeds {
+    every offset in 0..follower.end() {
+      follower.epoch_at(offset) == (@snapshot else before.history).epoch_at(offset)
+    }
+  }
+
+  @check(follower)
+  if @snapshot is some(history) {
+    follower = Summary.of_snapshot(history)
+  } else {
+    follower.truncate(@fork.shared)
+  }
+}
+
+// The plan asks only for what this leader has, and ends where its log does.
+pub spec fn Plan.is_from(self, leader: Summary) -> Bool {
+  @leader_end == leader.end()
+    and leader.retained_from <= @catch_up_from()
+    and if @snapshot is some(history) {
+      history.end() == leader.snapshot_end
+        and every offset in 0..history.end() { history.epoch_at(offset) == leader.epoch_at(offset) }
+    }
+}
+
+// Where a log ends after these steps, or none if one of them doesn't follow on from the last.
+spec fn end_after(steps: [Step], first_end: Int) -> Int? {
+  last = steps.last() else return first_end
+  reached = try end_after(steps[..steps.size - 1], first_end)
+  match last {
+    :truncate(start, end) => if reached == end { start } else { none }
+    :install_snapshot(end) => if reached < end { end } else { none }
+    :catch_up(start, end) => if reached == start { end } else { none }
+  }
+}
