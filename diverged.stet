@@ -6,6 +6,7 @@ pub module
 import ./core/fork
 import ./core/history
 import ./core/plan
+import ./core/replica
 import ./core/search
 import ./core/summary
 
@@ -27,6 +28,9 @@ pub type Fork = fork.Fork
 pub type Plan = plan.Plan
 pub type Step = plan.Step
 pub type Refusal = plan.Refusal
+
+pub type Replica<T> = replica.Replica<T>
+pub type Entry<T> = replica.Entry<T>
 
 // Runs the exchange and makes the plan, for a caller that has both summaries.
 pub fn plan_repair(follower: Summary, leader: Summary) -> Plan fails Refusal {

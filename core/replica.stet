@@ -1,0 +1,54 @@
+// A log that's kept in memory, together with its summary.
+
+import ./history { AppendError, Epoch, Offset }
+import ./summary { OutOfRange, Summary }
+
+pub data Entry<T: Owned + Copy> { epoch: Epoch, value: T }
+
+pub type Replica<T: Owned + Copy> {
+  pub readonly summary: Summary,
+  // The application's state after the entries before summary.snapshot_end, in its own format.
+  pub readonly snapshot: List<u8>,
+  // The entries from summary.retained_from on.
+  pub readonly entries: List<Entry<T>>,
+}
+  claim @entries.size == @summary.end() - @summary.retained_from
+  claim every i, entry in @entries { @summary.epoch_at(@summary.retained_from + i) == entry.epoch }
+
+pub fn Replica.new() -> Replica<T> {
+  Replica { summary: Summary.new(), snapshot: [], entries: [] }
+}
+
+// Returns none if the entry hasn't been written, or has been compacted away.
+pub fn Replica.get(self, offset: Offset) -> read Entry<T>? {
+  claim (result is not none) == (@summary.retained_from <= offset < @summary.end())
+
+  @entries.get(offset - @summary.retained_from)
+}
+
+pub fn Replica.append(edit self, epoch: Epoch, take value: T) fails AppendError {
+  claim if fails { identical(self, old self) }
+  claim if succeeds {
+    identical(@entries, old @entries + [Entry { epoch, value: old value }])
+  }
+
+  @summary.append(epoch)
+  @entries.push(Entry { epoch, value })
+}
+
+// Marks the entries before `end` as committed.
+pub fn Replica.commit(edit self, end: Offset) fails OutOfRange { @summary.commit(end) }
+
+// Stores a snapshot of the committed entries before `end`, and drops all but the last `keep` of
+// them.
+pub fn Replica.compact(edit self, end: Offset, snapshot: [u8], keep: Offset = 0) fails OutOfRange {
+  claim if fails { identical(self, old self) } else { @snapshot == snapshot }
+  claim every offset in max(end - keep, 0)..@summary.end() {
+    identical(@get(offset), (old self).get(offset))
+  }
+
+  first = @summary.retained_from
+  @summary.compact(end, keep)
+  @entries.remove_range(0, @summary.retained_from - first)
+  @snapshot = snapshot
+}
