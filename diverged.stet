@@ -31,6 +31,8 @@ pub type Refusal = plan.Refusal
 
 pub type Replica<T> = replica.Replica<T>
 pub type Entry<T> = replica.Entry<T>
+pub type Patch<T> = replica.Patch<T>
+pub type Repair<T> = replica.Repair<T>
 
 // Runs the exchange and makes the plan, for a caller that has both summaries.
 pub fn plan_repair(follower: Summary, leader: Summary) -> Plan fails Refusal {

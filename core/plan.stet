@@ -105,6 +105,11 @@ fn protect_committed(shared: Offset, committed: Offset) fails Refusal {
 // The offset of the first entry that the leader has to send.
 pub fn Plan.catch_up_from(self) -> Offset { @snapshot?.end() else @fork.shared }
 
+// The epoch of the entry just before that one.
+internal fn Plan.epoch_before_catch_up(self) -> Epoch? {
+  if @snapshot is some(history) { history.last_epoch() } else { @fork.last_shared?.epoch }
+}
+
 // The steps in order, without any that would do nothing. So there are none if the logs match.
 pub fn Plan.steps(self) -> List<Step> {
   claim end_after(result, @fork.end) == @leader_end

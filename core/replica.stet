@@ -1,6 +1,11 @@
 // A log that's kept in memory, together with its summary.
 
+part repair
+
+import ./fork { Fork, agree_at, are_related }
 import ./history { AppendError, Epoch, Offset }
+import ./plan { Plan, Refusal }
+import ./search { find_fork }
 import ./summary { OutOfRange, Summary }
 
 pub data Entry<T: Owned + Copy> { epoch: Epoch, value: T }

@@ -1,0 +1,80 @@
+// Carries out a plan on a Replica.
+
+part of replica
+
+// A plan, and all that the follower needs from the leader to carry it out.
+pub type Patch<T: Owned + Copy> {
+  pub readonly plan: Plan,
+  pub readonly snapshot: List<u8>?,
+  pub readonly entries: List<Entry<T>>,
+}
+  claim (@snapshot is none) == (@plan.snapshot is none)
+  claim @entries.size == @plan.leader_end - @plan.catch_up_from()
+  claim every i in 1..@entries.size { @entries[i - 1].epoch <= @entries[i].epoch }
+  claim if @entries.size > 0 and @plan.epoch_before_catch_up() is some(epoch) {
+    epoch <= @entries[0].epoch
+  }
+
+// What a repair did. The first abandoned entry was at the offset plan.fork.shared.
+pub data Repair<T: Owned + Copy> { plan: Plan, abandoned: List<Entry<T>> }
+
+// The leader's reply to a follower's fork.
+pub fn Replica.patch_for(self, fork: Fork) -> Patch<T> fails Refusal {
+  plan = Plan.new(@summary, fork)
+  Patch {
+    snapshot: if plan.snapshot is none { none } else { @snapshot },
+    entries: @entries[plan.catch_up_from() - @summary.retained_from..],
+    plan,
+  }
+}
+
+// The entries that a plan would abandon, so that they can be saved or looked at before it's
+// applied.
+pub fn Replica.abandoned_by(self, plan: Plan) -> [Entry<T>] fails Refusal {
+  plan.check(@summary)
+  @entries[plan.fork.shared - @summary.retained_from..]
+}
+
+// Carries out the whole of the patch's plan, or none of it.
+pub fn Replica.apply(edit self, patch: Patch<T>) -> Repair<T> fails Refusal {
+  claim if fails { identical(self, old self) }
+
+  abandoned = copy @abandoned_by(patch.plan)
+  patch.plan.prepare(edit @summary)
+  @entries.truncate(@summary.end() - @summary.retained_from)
+  if patch.snapshot is some(snapshot) { @snapshot = snapshot }
+
+  record_epochs(edit @summary, patch.entries)
+  @entries.extend(patch.entries)
+  Repair { plan: patch.plan, abandoned }
+}
+
+fn record_epochs<T: Owned + Copy>(edit summary: Summary, entries: [Entry<T>]) {
+  claim is_extended_by(old summary, summary, entries)
+
+  for done, entry in entries {
+    invariant is_extended_by(old summary, summary, entries[..done])
+
+    summary.append(entry.epoch) catch _ { panic("a patch's entries follow on from its plan") }
+  }
+}
+
+spec fn is_extended_by<T: Owned + Copy>(
+  before: Summary,
+  after: Summary,
+  entries: [Entry<T>],
+) -> Bool {
+  after.retained_from == before.retained_from
+    and after.snapshot_end == before.snapshot_end
+    and after.committed == before.committed
+    and after.end() == before.end() + entries.size
+    and (every offset in 0..before.end() { after.epoch_at(offset) == before.epoch_at(offset) })
+    and every offset in before.end()..after.end() {
+      after.epoch_at(offset) == entries[offset - before.end()].epoch
+    }
+}
+
+// The whole repair in one call, for a caller that has both logs.
+pub fn Replica.repair_from(edit self, leader: Replica<T>) -> Repair<T> fails Refusal {
+  @apply(leader.patch_for(find_fork(@summary, leader.summary)))
+}
