@@ -39,6 +39,9 @@ pub fn Replica.abandoned_by(self, plan: Plan) -> [Entry<T>] fails Refusal {
 pub fn Replica.apply(edit self, patch: Patch<T>) -> Repair<T> fails Refusal {
   claim if fails { identical(self, old self) }
 
+  // A repair takes back no commit, and adds none but a snapshot's.
+  claim @summary.committed == max(old @summary.committed, @summary.snapshot_end)
+
   abandoned = copy @abandoned_by(patch.plan)
   patch.plan.prepare(edit @summary)
   @entries.truncate(@summary.end() - @summary.retained_from)
@@ -76,5 +79,16 @@ spec fn is_extended_by<T: Owned + Copy>(
 
 // The whole repair in one call, for a caller that has both logs.
 pub fn Replica.repair_from(edit self, leader: Replica<T>) -> Repair<T> fails Refusal {
+  spec before = old self
+  spec is_one_cluster = rules.are_from_one_cluster(before, leader)
+
+  // A repair is refused just when it would discard a committed entry, and then nothing changes.
+  claim if is_one_cluster { succeeds == rules.shares_all_committed(before, leader) }
+  claim if fails { identical(self, before) }
+
+  claim if is_one_cluster and succeeds { rules.logs_match(self, leader) }
+  claim if is_one_cluster and succeeds { rules.keeps_what_it_can(before, self, leader) }
+  claim if is_one_cluster and succeeds { rules.are_the_unshared(result.abandoned, before, leader) }
+
   @apply(leader.patch_for(find_fork(@summary, leader.summary)))
 }

@@ -2,9 +2,10 @@
 
 part repair
 
-import ./fork { Fork, agree_at, are_related }
+import ./fork { Fork }
 import ./history { AppendError, Epoch, Offset }
 import ./plan { Plan, Refusal }
+import ./rules
 import ./search { find_fork }
 import ./summary { OutOfRange, Summary }
 
