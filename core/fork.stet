@@ -1,5 +1,7 @@
 // The point at which a follower's log parts from its leader's.
 
+import bytes { Bytes }
+import json { Json }
 import ./history { Epoch, History, Offset, Run }
 import ./summary { Summary }
 
@@ -19,6 +21,8 @@ pub type Fork {
   claim @shared <= @end and @committed <= @end
   claim if @last_shared is some(run) { run.start < @shared <= run.end } else { @shared == 0 }
   claim (@next_epoch is none) == (@shared == @end)
+
+pub Fork is Json, Bytes
 
 internal fn Fork.at(follower: Summary, shared: Offset) -> Fork {
   require shared <= follower.end()

@@ -1,5 +1,8 @@
 // Which epoch wrote each entry of a log, stored as one run for each epoch.
 
+import bytes { Bytes }
+import json { Json }
+
 // A number that rises whenever leadership changes. Raft calls it a term.
 pub type Epoch = u64
 
@@ -12,6 +15,8 @@ pub data Run { epoch: Epoch, start: Offset, end: Offset } where start < end
 // Covers every entry that a log has, including those that have been compacted away.
 pub type History { pub readonly runs: List<Run> }
   claim are_consecutive(@runs)
+
+pub History is Json, Bytes
 
 // The runs start at 0 and leave no gaps, and their epochs rise.
 spec fn are_consecutive(runs: [Run]) -> Bool {

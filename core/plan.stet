@@ -1,5 +1,7 @@
 // Decides how to repair a follower, or why not to.
 
+import bytes { Bytes }
+import json { Json }
 import ./fork { Fork, agree_at, are_related, part_at, shared_epochs_begin_together }
 import ./history { Epoch, History, Offset }
 import ./summary { Summary }
@@ -32,6 +34,8 @@ pub type Refusal =
   // The follower's log or the leader changed during the repair. Search again.
   | stale
 
+pub Refusal is Json, Bytes
+
 Refusal is Shown {
   fn text(self) -> Text {
     match self {
@@ -50,6 +54,8 @@ pub type Plan {
 }
   claim @fork.committed <= @fork.shared <= @leader_end
   claim if @snapshot is some(history) { @fork.shared < history.end() <= @leader_end }
+
+pub Plan is Json, Bytes
 
 // The leader makes the plan, since only it knows which entries it still has.
 pub fn Plan.new(leader: Summary, fork: Fork) -> Plan fails Refusal {

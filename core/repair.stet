@@ -15,6 +15,9 @@ pub type Patch<T: Owned + Copy> {
     epoch <= @entries[0].epoch
   }
 
+pub Patch<T: Json> is Json
+pub Patch<T: Bytes<For>> is Bytes
+
 // What a repair did. The first abandoned entry was at the offset plan.fork.shared.
 pub data Repair<T: Owned + Copy> { plan: Plan, abandoned: List<Entry<T>> }
 

@@ -2,6 +2,8 @@
 
 part repair
 
+import bytes { Bytes }
+import json { Json }
 import ./fork { Fork }
 import ./history { AppendError, Epoch, Offset }
 import ./plan { Plan, Refusal }
@@ -10,6 +12,9 @@ import ./search { find_fork }
 import ./summary { OutOfRange, Summary }
 
 pub data Entry<T: Owned + Copy> { epoch: Epoch, value: T }
+
+pub Entry<T: Json> is Json
+pub Entry<T: Bytes<For>> is Bytes
 
 pub type Replica<T: Owned + Copy> {
   pub readonly summary: Summary,
@@ -20,6 +25,9 @@ pub type Replica<T: Owned + Copy> {
 }
   claim @entries.size == @summary.end() - @summary.retained_from
   claim every i, entry in @entries { @summary.epoch_at(@summary.retained_from + i) == entry.epoch }
+
+pub Replica<T: Json> is Json
+pub Replica<T: Bytes<For>> is Bytes
 
 pub fn Replica.new() -> Replica<T> {
   Replica { summary: Summary.new(), snapshot: [], entries: [] }

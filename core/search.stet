@@ -4,6 +4,8 @@
 // log. The leader has all of the early runs, perhaps part of the next, and none of the rest, so the
 // follower can search for the boundary. It starts at its newest run, since most forks are recent.
 
+import bytes { Bytes }
+import json { Json }
 import ./fork { Fork, agree_at, are_related, part_at }
 import ./history { History, Offset, Run }
 import ./summary { Summary }
@@ -13,6 +15,9 @@ pub data Question { run: Run }
 
 // "The entries of that run before `shared_end`."
 pub data Answer { run: Run, shared_end: Offset } where run.start <= shared_end <= run.end
+
+pub Question is Json, Bytes
+pub Answer is Json, Bytes
 
 // The leader keeps no state for an exchange, so a question can be sent again if its answer is lost.
 pub fn Question.answer(self, leader: Summary) -> Answer {

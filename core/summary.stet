@@ -1,6 +1,8 @@
 // All that planning a repair needs to know about a log. It holds no entries, so it can be kept
 // beside a log in any kind of storage.
 
+import bytes { Bytes }
+import json { Json }
 import ./history { AppendError, Epoch, History, Offset }
 
 pub type Summary {
@@ -14,6 +16,8 @@ pub type Summary {
 }
   // Each entry is retained or in the snapshot, and a snapshot holds only committed entries.
   claim @retained_from <= @snapshot_end <= @committed <= @history.end()
+
+pub Summary is Json, Bytes
 
 // An offset wasn't between `lowest` and `highest`, which are both allowed.
 pub data OutOfRange { offset: Offset, lowest: Offset, highest: Offset }

@@ -1,0 +1,77 @@
+import bytes
+import diverged { Answer, Fork, Patch, Plan, Question, Replica, Search, Summary, plan_repair }
+import json
+
+fn old_leader() -> Replica<Text> {
+  var log = Replica<Text>.new()
+  log.append(1, "a")
+  log.append(2, "x")
+  log.commit(1)
+  log
+}
+
+fn new_leader() -> Replica<Text> {
+  var log = Replica<Text>.new()
+  log.append(1, "a")
+  for value in ["b", "c", "d"] { log.append(3, value) }
+  log.commit(2)
+  log.compact(2, "ab")
+  log
+}
+
+fn sample_patch() -> Patch<Text> {
+  new_leader().patch_for(plan_repair(old_leader().summary, new_leader().summary).fork)
+}
+
+test "a repair in which every message is sent as bytes" {
+  var follower = old_leader(), search = Search.new(follower.summary)
+  leader = new_leader()
+  while search.progress() is :ask(question) {
+    heard = bytes.try_decode<Question>(bytes.encode(question)) else panic("a bad question")
+    answer = bytes.try_decode<Answer>(bytes.encode(heard.answer(leader.summary)))
+      else panic("a bad answer")
+    search.receive(answer)
+  }
+
+  :found(found) = search.progress() else panic("the search has ended")
+  fork = bytes.try_decode<Fork>(bytes.encode(found)) else panic("a bad fork")
+  patch =
+    bytes.try_decode<Patch<Text>>(bytes.encode(leader.patch_for(fork))) else panic("a bad patch")
+  _ = follower.apply(patch)
+  expect follower == leader
+}
+
+test "logs and patches read back from JSON" {
+  expect json.decode<Replica<Text>>(json.encode(new_leader())) == new_leader()
+  expect json.decode<Patch<Text>>(json.encode(sample_patch())) == sample_patch()
+}
+
+test "a summary that no log could have is rejected" {
+  (good, bad) = each(
+    (`"epoch":3`, `"epoch":1`),
+    (`"start":1`, `"start":2`),
+    (`"start":0`, `"start":-1`),
+    (`"committed":2`, `"committed":5`),
+    (`"committed":2`, `"committed":1`),
+    (`"retained_from":2`, `"retained_from":3`),
+  )
+
+  expect json.try_decode<Summary>(json.encode(new_leader().summary).replace(good, bad)) is none
+}
+
+test "a plan that would discard a committed entry can't even be read" {
+  text = json.encode(sample_patch().plan)
+  expect json.decode<Plan>(text) == sample_patch().plan
+  expect json.try_decode<Plan>(text.replace(`"committed":1`, `"committed":2`)) is none
+}
+
+test "a patch that doesn't fit its plan is rejected" {
+  (good, bad) = each(
+    (`"leader_end":4`, `"leader_end":5`),
+    (`"snapshot":"YWI=",`, ""),
+    (`"epoch":3,"value":"c"`, `"epoch":2,"value":"c"`),
+    (`"epoch":3,"value":"c"`, `"epoch":4,"value":"c"`),
+  )
+
+  expect json.try_decode<Patch<Text>>(json.encode(sample_patch()).replace(good, bad)) is none
+}
