@@ -3,6 +3,9 @@
 
 pub module
 
+// Most arguments come from another server, which mustn't be able to crash this one.
+must not panic
+
 import ./core/fork
 import ./core/history
 import ./core/plan

@@ -86,7 +86,7 @@ pub fn History.append(edit self, epoch: Epoch, count: Offset) fails AppendError 
 }
 
 // The history of the entries before `end`.
-pub fn History.prefix(self, end: Offset) -> History {
+internal fn History.prefix(self, end: Offset) -> History {
   require end <= @end()
   claim result.end() == end
   claim every offset in 0..end { result.epoch_at(offset) == @epoch_at(offset) }

@@ -10,6 +10,7 @@ pub type Patch<T: Owned + Copy> {
 }
   claim (@snapshot is none) == (@plan.snapshot is none)
   claim @entries.size == @plan.leader_end - @plan.catch_up_from()
+  // No epoch goes back. This is written out, since a reader can't test a generic spec function.
   claim every i in 1..@entries.size { @entries[i - 1].epoch <= @entries[i].epoch }
   claim if @entries.size > 0 and @plan.epoch_before_catch_up() is some(epoch) {
     epoch <= @entries[0].epoch
@@ -23,6 +24,12 @@ pub data Repair<T: Owned + Copy> { plan: Plan, abandoned: List<Entry<T>> }
 
 // The leader's reply to a follower's fork.
 pub fn Replica.patch_for(self, fork: Fork) -> Patch<T> fails Refusal {
+  claim if succeeds {
+    every offset in result.plan.catch_up_from()..@summary.end() {
+      identical(result.entries.get(offset - result.plan.catch_up_from()), @get(offset))
+    }
+  }
+
   plan = Plan.new(@summary, fork)
   Patch {
     snapshot: if plan.snapshot is none { none } else { @snapshot },
@@ -42,6 +49,16 @@ pub fn Replica.abandoned_by(self, plan: Plan) -> [Entry<T>] fails Refusal {
 pub fn Replica.apply(edit self, patch: Patch<T>) -> Repair<T> fails Refusal {
   claim if fails { identical(self, old self) }
 
+  claim if succeeds {
+    every offset in @summary.retained_from..@summary.end() {
+      sent = offset - patch.plan.catch_up_from()
+      identical(
+        @get(offset),
+        if sent < 0 { (old self).get(offset) } else { patch.entries.get(sent) },
+      )
+    }
+  }
+
   // A repair takes back no commit, and adds none but a snapshot's.
   claim @summary.committed == max(old @summary.committed, @summary.snapshot_end)
 
@@ -56,6 +73,12 @@ pub fn Replica.apply(edit self, patch: Patch<T>) -> Repair<T> fails Refusal {
 }
 
 fn record_epochs<T: Owned + Copy>(edit summary: Summary, entries: [Entry<T>]) {
+  proved require summary.end() + entries.size <= Int.max_value()
+  proved require every i in 1..entries.size { entries[i - 1].epoch <= entries[i].epoch }
+  proved require if entries.size > 0 and summary.history.last_epoch() is some(epoch) {
+    epoch <= entries[0].epoch
+  }
+
   claim is_extended_by(old summary, summary, entries)
 
   for done, entry in entries {
