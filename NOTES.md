@@ -20,3 +20,12 @@ same offset are the same up to there.
 5. Every entry that the follower loses and the leader never had is handed back, and no other.
 6. The exchange is short, and finds exactly the shared prefix, however much either log has compacted.
 7. A late or repeated message never makes a repair cut in the wrong place.
+
+## Other rules
+- A commit mark never goes back. An earlier one is ignored, and one past the log's end is an error.
+- Only committed entries can be compacted, and a snapshot can't be older than the one before it.
+- A repair doesn't pass on the leader's commit mark, but a snapshot's entries count as committed.
+- A follower that's ahead of the leader is cut back to the leader's end, even if nothing conflicts.
+- Shared entries that a snapshot replaces aren't reported as abandoned.
+- A patch carries the whole catch-up. To send it in pieces, use a `Plan` and your own storage.
+- An answer to any question but the current one is ignored.

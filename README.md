@@ -1,3 +1,112 @@
 # diverged
 
-Finds the last point at which two replicated logs agree, and plans the repair of the follower.
+After a failover, a returning server may hold entries that the new leader never saw. This package
+finds the last point at which the two logs agree, plans the truncation, catch-up or snapshot that
+repairs the follower, and hands back the abandoned entries. It does no input or output itself.
+
+Add it to a Stet program with `stet add DIR logs/diverged`, where DIR is this folder.
+
+```stet
+import logs/diverged { Replica }
+
+fn main() {
+  var follower = Replica<Text>.new(), leader = Replica<Text>.new()
+  follower.append(1, "a=1")  // An entry is an epoch and a value.
+  follower.append(1, "b=2")  // The new leader never got this one.
+  leader.append(1, "a=1")
+  leader.append(2, "c=3")
+
+  repair = follower.repair_from(leader)
+  for step in repair.plan.steps() { Console.print("{step}") }
+  for entry in repair.abandoned { Console.print("abandoned {entry.value}") }
+}
+```
+
+    truncate 1..2
+    catch up on 1..2
+    abandoned b=2
+
+Offsets count from 0, and a range leaves out its end. For a longer story, with a snapshot and a
+refusal, see the program in demo/main.stet.
+
+## Between two servers
+`repair_from` makes these calls, which you can spread over a network as the demo shows.
+
+| Who | Call | What it sends |
+|-|-|-|
+| Follower | `Search.new(follower.summary)`, then `search.progress()` | The `Question` in `:ask` |
+| Leader | `question.answer(leader.summary)` | An `Answer` |
+| Follower | `search.receive(answer)`, then `search.progress()` again | The next `Question`, or the `Fork` in `:found` |
+| Leader | `leader.patch_for(fork)` | A `Patch`: the plan, with its snapshot and entries |
+| Follower | `follower.abandoned_by(patch.plan)` to look first, then `follower.apply(patch)` | |
+
+One question is enough if the leader has any entry from the follower's last epoch. If it missed n of
+the follower's epochs, there are at most 2 log2(n) + 2. Messages may be late or repeated, and the
+leader keeps no state for them. Messages and logs can be written as JSON or bytes.
+
+Planning or applying can fail with a `Refusal`:
+
+| Refusal | What to do |
+|-|-|
+| `:stale` | The follower's log or the leader changed meanwhile. Search again. |
+| `:would_discard_committed(start, end)` | The leader lacks entries that the follower has committed. Tell an operator. |
+| `:unrelated_logs(epoch)` | Two leaders have used one epoch. Tell an operator. |
+
+## With your own storage
+A `Replica` keeps its entries in memory. If yours are elsewhere, keep just a `Summary` beside them,
+and tell it of each append, commit and compaction. It remembers where every epoch began, even after
+compaction, so save it with your snapshot.
+
+```stet
+import logs/diverged { Summary, plan_repair }
+
+fn main() {
+  var follower = Summary.new(), leader = Summary.new()
+  follower.append(1, count: 700)
+  leader.append(1, count: 500)
+  leader.append(2, count: 9500)
+  leader.commit(9000)
+  leader.compact(8000, keep: 1000)  // A snapshot of 0..8000. The entries from 7000 on are kept.
+
+  // Between two servers, run a Search, and have the leader call Plan.new(leader, fork).
+  plan = plan_repair(follower, leader)
+
+  // This checks the plan, and records its truncation and snapshot. Do it before you touch your
+  // storage, and then append the catch-up's entries as they arrive from the same leader.
+  plan.prepare(edit follower)
+  for step in plan.steps() { Console.print("{step}") }
+}
+```
+
+    truncate 500..700
+    install a snapshot of 0..8000
+    catch up on 8000..10000
+
+## What it relies on
+- **Each epoch has one leader,** which never rewrites an entry. So two logs with the same epoch at
+  the same offset are the same up to there, as in Raft. Only epochs are compared, so
+  `:unrelated_logs` catches only some breaches of this.
+- **You drop messages from a deposed leader.** A log doesn't show who leads now.
+
+## What's proved
+For logs that had one leader in each epoch:
+- After a repair, the two logs end at the same offset, have the same epoch at every offset, and have
+  the same entry wherever both retain one.
+- If the follower shares every entry that the leader has compacted away, it keeps its own snapshot
+  and all the entries that they share. Only otherwise does it get the leader's snapshot.
+- `repair_from` is refused exactly when the leader lacks an entry that the follower has committed.
+  A refusal changes nothing.
+- The abandoned entries are exactly the follower's entries that the leader lacks.
+- Whatever `Fork` reaches the leader, applying its patch either keeps those rules, for the leader's
+  log as it was then, or is refused and changes nothing (proved.stet).
+- An exchange with one leader ends, and finds exactly the shared prefix, whatever is compacted.
+
+For any logs, no call panics, short of running out of memory. The rules are stated in
+core/rules.stet. They're proved for a `Replica` of Int, or of Text in proved.stet, and the code never
+looks inside a value.
+
+**Only tested:** the number of questions, the text that's shown for steps and failures, and that
+messages read back from JSON and bytes. Repairs are also compared with a plain model in a simulated
+cluster. **Checked at run time:** a message or a log that's read is rejected if its offsets or epochs
+don't fit together, and passing a negative number as an `Offset` panics in the caller. Carrying out a
+plan's steps on your own storage is up to you.
