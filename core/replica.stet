@@ -36,7 +36,10 @@ pub fn Replica.new() -> Replica<T> {
 // Returns none if the entry hasn't been written, or has been compacted away.
 pub fn Replica.get(self, offset: Offset) -> read Entry<T>? {
   claim (result is not none) == (@summary.retained_from <= offset < @summary.end())
-  claim if result is some(entry) { @summary.epoch_at(offset) == entry.epoch }
+  claim if result is some(entry) {
+    identical(entry, @entries[offset - @summary.retained_from])
+      and @summary.epoch_at(offset) == entry.epoch
+  }
 
   @entries.get(offset - @summary.retained_from)
 }
