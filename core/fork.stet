@@ -75,7 +75,5 @@ internal proof fn shared_epochs_begin_together(a: History, b: History, offset: O
   if a.run_at(offset) is some(in_a) and b.run_at(offset) is some(in_b) {
     later_start = max(in_a.start, in_b.start)
     prove if later_start > 0 { agree_at(a, b, later_start - 1) }
-    prove a.epoch_at(in_a.start - 1) != in_a.epoch
-    prove b.epoch_at(in_b.start - 1) != in_b.epoch
   }
 }

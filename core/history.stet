@@ -91,7 +91,6 @@ internal fn History.prefix(self, end: Offset) -> History {
   claim result.end() == end
   claim every offset in 0..end { result.epoch_at(offset) == @epoch_at(offset) }
 
-  proof runs_are_ordered(@runs)
   if end == 0 { return History.new() }
   last = @runs.partition_point(run => run.end < end)
   History { runs: @runs[..last] + [Run { ..@runs[last], end }] }

@@ -81,9 +81,7 @@ fn record_epochs<T: Owned + Copy>(edit summary: Summary, entries: [Entry<T>]) {
 
   claim is_extended_by(old summary, summary, entries)
 
-  for done, entry in entries {
-    invariant is_extended_by(old summary, summary, entries[..done])
-
+  for entry in entries {
     summary.append(entry.epoch) catch _ { panic("a patch's entries follow on from its plan") }
   }
 }
