@@ -18,11 +18,24 @@ pub type Fork {
   pub readonly end: Offset,
   pub readonly last_epoch: Epoch?,
 }
+  // A reader tests these claims, and together they say that some log has this fork.
   claim @shared <= @end and @committed <= @end
   claim if @last_shared is some(run) { run.start < @shared <= run.end } else { @shared == 0 }
   claim (@next_epoch is none) == (@shared == @end)
+  claim (@last_epoch is none) == (@end == 0)
+  claim if @last_shared is some(run) { run.end <= @end and (run.start == 0 or run.epoch > 0) }
+  claim if @last_shared is some(run) and @next_epoch is some(next) { fits(run, @shared, next) }
+  claim if @last_shared is some(run) and @last_epoch is some(last) { fits(run, @end - 1, last) }
+  claim if @next_epoch is some(next) and @last_epoch is some(last) {
+    if @shared == @end - 1 { next == last } else { next <= last }
+  }
 
 pub Fork is Json, Bytes
+
+// An entry inside a run has the run's epoch, and an entry after it has a later one.
+spec fn fits(run: Run, offset: Int, epoch: Epoch) -> Bool {
+  if offset < run.end { epoch == run.epoch } else { epoch > run.epoch }
+}
 
 internal fn Fork.at(follower: Summary, shared: Offset) -> Fork {
   require shared <= follower.end()

@@ -75,3 +75,29 @@ test "a patch that doesn't fit its plan is rejected" {
 
   expect json.try_decode<Patch<Text>>(json.encode(sample_patch()).replace(good, bad)) is none
 }
+
+// The follower is `1a 1x` with one entry committed, and the leader `1a 3b 3c` with all compacted.
+fn snapshot_patch() -> Patch<Text> {
+  var follower = Replica<Text>.new(), leader = Replica<Text>.new()
+  for value in ["a", "x"] { follower.append(1, value) }
+  follower.commit(1)
+  leader.append(1, "a")
+  for value in ["b", "c"] { leader.append(3, value) }
+  leader.commit(3)
+  leader.compact(3, "abc")
+  leader.patch_for(plan_repair(follower.summary, leader.summary).fork)
+}
+
+test "a fork that no log could have is rejected, by itself or in a patch" {
+  (good, bad) = each(
+    (`"last_epoch":1`, `"last_epoch":0`),
+    (`"last_epoch":1`, `"last_epoch":null`),
+    (`"next_epoch":1`, `"next_epoch":0`),
+    (`"start":0,"end":2`, `"start":0,"end":99`),
+    (`"committed":1`, `"committed":3`),
+  )
+
+  patch = snapshot_patch()
+  expect json.try_decode<Fork>(json.encode(patch.plan.fork).replace(good, bad)) is none
+  expect json.try_decode<Patch<Text>>(json.encode(patch).replace(good, bad)) is none
+}
