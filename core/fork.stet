@@ -60,6 +60,15 @@ internal fn Fork.describes(self, follower: History) -> Bool {
     and @last_epoch == follower.last_epoch()
 }
 
+// Whether a leader's log has the last shared entry, in a run that starts where the follower's does,
+// and doesn't have the follower's next entry.
+internal spec fn Fork.is_confirmed_by(self, leader: History) -> Bool {
+  own = leader.run_at(@shared - 1)
+  own?.epoch == @last_shared?.epoch
+    and own?.start == @last_shared?.start
+    and (@next_epoch is none or leader.epoch_at(@shared) != @next_epoch)
+}
+
 // Both logs have an entry at this offset, from the same epoch.
 pub spec fn agree_at(a: History, b: History, offset: Offset) -> Bool {
   a.epoch_at(offset) is some(epoch) and b.epoch_at(offset) == epoch

@@ -54,6 +54,7 @@ pub type Plan {
 }
   claim @fork.committed <= @fork.shared <= @leader_end
   claim if @snapshot is some(history) { @fork.shared < history.end() <= @leader_end }
+  claim if @snapshot is some(history) { @fork.is_confirmed_by(history) }
 
 pub Plan is Json, Bytes
 

@@ -15,6 +15,8 @@ pub type Patch<T: Owned + Copy> {
   claim if @entries.size > 0 and @plan.epoch_before_catch_up() is some(epoch) {
     epoch <= @entries[0].epoch
   }
+  // The catch-up doesn't begin with an entry that the fork says the leader lacks.
+  claim if @entries.size > 0 and @snapshot is none { @plan.fork.next_epoch != @entries[0].epoch }
 
 pub Patch<T: Json> is Json
 pub Patch<T: Bytes<For>> is Bytes

@@ -76,6 +76,18 @@ test "a patch that doesn't fit its plan is rejected" {
   expect json.try_decode<Patch<Text>>(json.encode(sample_patch()).replace(good, bad)) is none
 }
 
+test "a patch is rejected if its catch-up contradicts its fork" {
+  var leader = Replica<Text>.new()
+  leader.append(1, "a")
+  leader.append(3, "b")
+  text = json.encode(leader.patch_for(plan_repair(old_leader().summary, leader.summary).fork))
+
+  // The last shared entry is of epoch 1, and the follower's next is of epoch 2.
+  epoch = each(0..=4)
+  patch = json.try_decode<Patch<Text>>(text.replace(`"epoch":3`, "\"epoch\":{epoch}"))
+  expect (patch is none) == (epoch is 0 | 2)
+}
+
 // The follower is `1a 1x` with one entry committed, and the leader `1a 3b 3c` with all compacted.
 fn snapshot_patch() -> Patch<Text> {
   var follower = Replica<Text>.new(), leader = Replica<Text>.new()
@@ -100,4 +112,31 @@ test "a fork that no log could have is rejected, by itself or in a patch" {
   patch = snapshot_patch()
   expect json.try_decode<Fork>(json.encode(patch.plan.fork).replace(good, bad)) is none
   expect json.try_decode<Patch<Text>>(json.encode(patch).replace(good, bad)) is none
+}
+
+test "a snapshot that contradicts its plan's fork is rejected" {
+  (good, bad) = each(
+    // The last shared entry has another epoch.
+    (`"runs":[{"epoch":1`, `"runs":[{"epoch":2`),
+    (`"runs":[{"epoch":1`, `"runs":[{"epoch":0`),
+    // The snapshot has the entry that the fork abandons.
+    (`"end":1},{"epoch":3,"start":1`, `"end":2},{"epoch":3,"start":2`),
+  )
+
+  patch = snapshot_patch()
+  expect json.try_decode<Plan>(json.encode(patch.plan).replace(good, bad)) is none
+  expect json.try_decode<Patch<Text>>(json.encode(patch).replace(good, bad)) is none
+}
+
+test "a snapshot is rejected if the last shared epoch begins elsewhere in it" {
+  var follower = Summary.new(), leader = Summary.new()
+  follower.append(1, 2)
+  leader.append(1, 3)
+  leader.commit(3)
+  leader.compact(3)
+  text = json.encode(plan_repair(follower, leader)).replace(
+    `{"epoch":1,"start":0,"end":3}`,
+    `{"epoch":0,"start":0,"end":1},{"epoch":1,"start":1,"end":3}`,
+  )
+  expect json.try_decode<Plan>(text) is none
 }
