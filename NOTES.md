@@ -28,4 +28,6 @@ same offset are the same up to there.
 - A follower that's ahead of the leader is cut back to the leader's end, even if nothing conflicts.
 - Shared entries that a snapshot replaces aren't reported as abandoned.
 - A patch carries the whole catch-up. To send it in pieces, use a `Plan` and your own storage.
+- A follower refuses a snapshot that differs from its own log on any epoch before the fork, as
+  `:unrelated_logs`. Without a snapshot, only the last shared epoch is compared.
 - An answer to any question but the current one is ignored.

@@ -96,6 +96,34 @@ internal fn History.prefix(self, end: Offset) -> History {
   History { runs: @runs[..last] + [Run { ..@runs[last], end }] }
 }
 
+// Whether the two logs have the same epoch at each offset before `end`.
+internal fn History.agrees_before(self, other: History, end: Offset) -> Bool {
+  require end <= @end() and end <= other.end()
+  claim result == every offset in 0..end { @epoch_at(offset) == other.epoch_at(offset) }
+
+  var index = 0, checked = 0
+  while checked < end {
+    invariant 0 <= index and 0 <= checked <= end
+    invariant if checked < end {
+      @runs.get(index)?.start == checked and other.runs.get(index)?.start == checked
+    }
+
+    invariant every offset in 0..checked { @epoch_at(offset) == other.epoch_at(offset) }
+    decreases end - checked
+
+    (own, theirs) = (@runs[index], other.runs[index])
+    prove @epoch_at(checked) == own.epoch and other.epoch_at(checked) == theirs.epoch
+    if own.epoch != theirs.epoch { return false }
+    spec first_end = min(own.end, theirs.end)
+    prove if own.end != theirs.end { @epoch_at(first_end) != other.epoch_at(first_end) }
+    if min(own.end, end) != min(theirs.end, end) { return false }
+    checked = min(own.end, end)
+    index += 1
+  }
+
+  true
+}
+
 proof fn runs_are_ordered(runs: [Run]) {
   require are_consecutive(runs)
   claim every j in 0..runs.size {

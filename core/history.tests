@@ -1,3 +1,5 @@
+import ./samples { all_logs }
+
 type FewEpochs = u64 where it <= 5
 
 fn history_of(epochs: [Epoch]) -> History {
@@ -37,4 +39,15 @@ test "offsets go up to the largest Int, and don't wrap" {
   history.append(u64.max_value(), 1)
   expect history.epoch_at(Int.max_value() - 1) == u64.max_value()
   expect history.append(u64.max_value(), 1) fails :out_of_offsets
+}
+
+test "two histories agree as far as their lists of epochs do" {
+  logs = all_logs(4, 3)
+  for a in logs {
+    for b in logs {
+      for end in 0..=min(a.size, b.size) {
+        expect history_of(a).agrees_before(history_of(b), end) == (a[..end] == b[..end])
+      }
+    }
+  }
 }

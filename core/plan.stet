@@ -28,8 +28,8 @@ Step is Shown {
 pub type Refusal =
   // The leader lacks these entries, which the follower has committed.
   | would_discard_committed(start: Offset, end: Offset)
-  // This epoch begins at a different offset in each log, so two leaders must have used it, and
-  // entries that look the same may not be.
+  // Both logs have this epoch, but they differ on what comes before it. So two leaders must have
+  // used it, and entries that look the same may not be.
   | unrelated_logs(epoch: Epoch)
   // The follower's log or the leader changed during the repair. Search again.
   | stale
@@ -40,7 +40,7 @@ Refusal is Shown {
   fn text(self) -> Text {
     match self {
       :would_discard_committed(start, end) => "the leader lacks committed entries {start}..{end}"
-      :unrelated_logs(epoch) => "the logs disagree on where epoch {epoch} begins"
+      :unrelated_logs(epoch) => "the logs disagree on what comes before epoch {epoch}"
       :stale => "a log has changed since the search began"
     }
   }
@@ -134,11 +134,18 @@ pub fn Plan.steps(self) -> List<Step> {
   steps
 }
 
-// Fails if the follower has appended since its search, or committed an entry that would be cut.
+// Fails if the follower has appended since its search, or committed an entry that would be cut, or
+// if the snapshot would give another epoch to an entry before the fork.
 pub fn Plan.check(self, follower: Summary) fails Refusal {
-  claim succeeds == (@fork.describes(follower.history) and follower.committed <= @fork.shared)
+  claim succeeds == @fits(follower)
 
   if not @fork.describes(follower.history) { fail :stale }
+
+  // The leader only saw the last shared run, so the earlier ones are compared here.
+  if @snapshot is some(history) and @fork.last_shared is some(run) {
+    if not follower.history.agrees_before(history, @fork.shared) { fail :unrelated_logs(run.epoch) }
+  }
+
   protect_committed(@fork.shared, follower.committed)
 }
 
@@ -147,9 +154,12 @@ pub fn Plan.check(self, follower: Summary) fails Refusal {
 pub fn Plan.prepare(self, edit follower: Summary) fails Refusal {
   spec before = old follower
 
-  claim succeeds == (@fork.describes(before.history) and before.committed <= @fork.shared)
+  claim succeeds == @fits(before)
   claim if fails { follower == before } else { follower.end() == @catch_up_from() }
   claim follower.committed >= before.committed
+
+  // Whoever made the plan, and whatever happened to it on the way, it spares what's committed.
+  claim every offset in 0..before.committed { follower.epoch_at(offset) == before.epoch_at(offset) }
   claim if succeeds {
     every offset in 0..follower.end() {
       follower.epoch_at(offset) == (@snapshot else before.history).epoch_at(offset)
@@ -162,6 +172,15 @@ pub fn Plan.prepare(self, edit follower: Summary) fails Refusal {
   } else {
     follower.truncate(@fork.shared)
   }
+}
+
+// The plan was made for this log, and changes nothing before its fork, nor anything committed.
+pub spec fn Plan.fits(self, follower: Summary) -> Bool {
+  @fork.describes(follower.history)
+    and follower.committed <= @fork.shared
+    and if @snapshot is some(history) {
+      every offset in 0..@fork.shared { follower.epoch_at(offset) == history.epoch_at(offset) }
+    }
 }
 
 // The plan asks only for what this leader has, and ends where its log does.

@@ -78,6 +78,13 @@ test "logs that disagree on where their last shared epoch begins are refused" {
   expect plan_for(summary_of([1, 1, 2]), summary_of([1, 2, 2])) fails :unrelated_logs(2)
 }
 
+test "a snapshot from an unrelated log is refused, though the fork can't show it" {
+  var follower = summary_of([1, 1, 3], committed: 3)
+  plan = plan_for(follower, summary_of([1, 2, 3, 3], compacted: 4))
+  expect plan.prepare(edit follower) fails :unrelated_logs(3)
+  expect follower == summary_of([1, 1, 3], committed: 3)
+}
+
 test "after the plan is prepared, appends bring the summary level with the leader's" {
   var follower = summary_of([1, 1, 2, 2], committed: 1)
   leader = summary_of([1, 1, 1, 3, 5], compacted: each(0..=5))

@@ -140,3 +140,18 @@ test "a snapshot is rejected if the last shared epoch begins elsewhere in it" {
   )
   expect json.try_decode<Plan>(text) is none
 }
+
+test "a damaged patch that can still be read doesn't rewrite a committed entry" {
+  var follower = old_leader(), leader = old_leader()
+  follower.commit(2)
+  leader.append(3, "c")
+  leader.commit(3)
+  leader.compact(3, "axc")
+
+  // The fork says nothing of the first run, so only the follower can tell that it's wrong.
+  text = json.encode(leader.patch_for(plan_repair(follower.summary, leader.summary).fork))
+  patch = json.decode<Patch<Text>>(text.replace(`"runs":[{"epoch":1`, `"runs":[{"epoch":0`))
+  before = copy follower
+  expect follower.apply(patch) fails :unrelated_logs(2)
+  expect follower == before
+}
