@@ -4,7 +4,7 @@ import bytes { Bytes }
 import json { Json }
 import ./fork { Fork, agree_at, are_related, part_at, shared_epochs_begin_together }
 import ./history { Epoch, History, Offset }
-import ./summary { Summary }
+import ./summary { Summary, keeps_committed }
 
 // What the follower has to do to its storage.
 pub type Step =
@@ -156,10 +156,12 @@ pub fn Plan.prepare(self, edit follower: Summary) fails Refusal {
 
   claim succeeds == @fits(before)
   claim if fails { follower == before } else { follower.end() == @catch_up_from() }
-  claim follower.committed >= before.committed
+
+  // A repair takes back no commit, and adds none but a snapshot's.
+  claim follower.committed == max(before.committed, follower.snapshot_end)
 
   // Whoever made the plan, and whatever happened to it on the way, it spares what's committed.
-  claim every offset in 0..before.committed { follower.epoch_at(offset) == before.epoch_at(offset) }
+  claim keeps_committed(before, follower)
   claim if succeeds {
     every offset in 0..follower.end() {
       follower.epoch_at(offset) == (@snapshot else before.history).epoch_at(offset)

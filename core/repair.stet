@@ -61,6 +61,12 @@ pub fn Replica.apply(edit self, patch: Patch<T>) -> Repair<T> fails Refusal {
     }
   }
 
+  claim if succeeds {
+    every offset in 0..patch.plan.catch_up_from() {
+      @summary.epoch_at(offset) == (patch.plan.snapshot else old @summary.history).epoch_at(offset)
+    }
+  }
+
   // A repair takes back no commit, and adds none but a snapshot's.
   claim @summary.committed == max(old @summary.committed, @summary.snapshot_end)
 

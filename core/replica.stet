@@ -9,7 +9,7 @@ import ./history { AppendError, Epoch, Offset }
 import ./plan { Plan, Refusal }
 import ./rules
 import ./search { find_fork }
-import ./summary { OutOfRange, Summary }
+import ./summary { OutOfRange, Summary, keeps_committed }
 
 pub data Entry<T: Owned + Copy> { epoch: Epoch, value: T }
 
@@ -25,6 +25,14 @@ pub type Replica<T: Owned + Copy> {
 }
   claim @entries.size == @summary.end() - @summary.retained_from
   claim every i, entry in @entries { @summary.epoch_at(@summary.retained_from + i) == entry.epoch }
+
+  // No call harms a committed entry, whatever it's given. It can only be compacted away.
+  claim every method { keeps_committed((old self).summary, @summary) }
+  claim every method {
+    every offset in @summary.retained_from..(old self).summary.committed {
+      identical(@get(offset), (old self).get(offset))
+    }
+  }
 
 pub Replica<T: Json> is Json
 pub Replica<T: Bytes<For>> is Bytes

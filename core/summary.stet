@@ -16,8 +16,15 @@ pub type Summary {
 }
   // Each entry is retained or in the snapshot, and a snapshot holds only committed entries.
   claim @retained_from <= @snapshot_end <= @committed <= @history.end()
+  claim every method { keeps_committed(old self, self) }
 
 pub Summary is Json, Bytes
+
+// What was committed still is, and has the same epochs.
+pub spec fn keeps_committed(before: Summary, after: Summary) -> Bool {
+  after.committed >= before.committed
+    and every offset in 0..before.committed { after.epoch_at(offset) == before.epoch_at(offset) }
+}
 
 // An offset wasn't between `lowest` and `highest`, which are both allowed.
 pub data OutOfRange { offset: Offset, lowest: Offset, highest: Offset }
@@ -40,6 +47,12 @@ pub fn Summary.epoch_at(self, offset: Int) -> Epoch? { @history.epoch_at(offset)
 
 // Records `count` new entries.
 pub fn Summary.append(edit self, epoch: Epoch, count: Offset = 1) fails AppendError {
+  claim self == Summary { ..old self, history: @history }
+  claim if fails { self == old self } else { @end() == (old self).end() + count }
+  claim every offset in 0..@end() {
+    @epoch_at(offset) == if offset < (old self).end() { (old self).epoch_at(offset) } else { epoch }
+  }
+
   @history.append(epoch, count)
 }
 
@@ -59,6 +72,7 @@ pub fn Summary.compact(edit self, end: Offset, keep: Offset = 0) fails OutOfRang
   claim succeeds == (old @snapshot_end <= end <= @committed)
   claim @history == old @history and @committed == old @committed
   claim if fails { self == old self } else { @snapshot_end == end }
+  claim if succeeds { @retained_from == max(old @retained_from, end - keep) }
 
   if not @snapshot_end <= end <= @committed {
     fail OutOfRange { offset: end, lowest: @snapshot_end, highest: @committed }
