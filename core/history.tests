@@ -51,3 +51,8 @@ test "two histories agree as far as their lists of epochs do" {
     }
   }
 }
+
+test "a refused append is shown in words" {
+  expect "{AppendError.epoch_went_back(2, 3)}" == "epoch 2 can't follow epoch 3"
+  expect "{AppendError.out_of_offsets}" == "the log has run out of offsets"
+}

@@ -92,3 +92,9 @@ test "after the plan is prepared, appends bring the summary level with the leade
   while leader.epoch_at(follower.end()) is some(epoch) { follower.append(epoch) }
   expect follower.history == leader.history
 }
+
+test "a refusal is shown in words" {
+  expect "{Refusal.stale}" == "a log has changed since the search began"
+  expect "{Refusal.unrelated_logs(2)}" == "the logs disagree on what comes before epoch 2"
+  expect "{Refusal.would_discard_committed(1, 3)}" == "the leader lacks committed entries 1..3"
+}

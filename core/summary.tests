@@ -24,3 +24,7 @@ test "compaction can keep some of the snapshot's entries, but can't bring any ba
   log.compact(4, keep: 100)
   expect log.retained_from == 2 and log.snapshot_end == 4
 }
+
+test "an offset that's out of range is shown in words" {
+  expect "{OutOfRange { offset: 4, lowest: 2, highest: 3 }}" == "offset 4 isn't between 2 and 3"
+}

@@ -1,5 +1,7 @@
 import bytes
-import diverged { Answer, Fork, Patch, Plan, Question, Replica, Search, Summary, plan_repair }
+import diverged {
+  Answer, Fork, Patch, Plan, Question, Refusal, Replica, Search, Summary, plan_repair,
+}
 import json
 
 fn old_leader() -> Replica<Text> {
@@ -154,4 +156,54 @@ test "a damaged patch that can still be read doesn't rewrite a committed entry" 
   before = copy follower
   expect follower.apply(patch) fails :unrelated_logs(2)
   expect follower == before
+}
+
+test "refusals and logs read back from both formats" {
+  for refusal in [Refusal.stale, :unrelated_logs(2), :would_discard_committed(1, 2)] {
+    expect json.decode<Refusal>(json.encode(refusal)) == refusal
+    expect bytes.try_decode<Refusal>(bytes.encode(refusal)) == refusal
+  }
+
+  log = new_leader()
+  expect bytes.try_decode<Replica<Text>>(bytes.encode(log)) == log
+  expect bytes.try_decode<Summary>(bytes.encode(log.summary)) == log.summary
+}
+
+test "a log is rejected if its entries don't fit its summary" {
+  (good, bad) = each(
+    (`"epoch":3,"value":"c"`, `"epoch":2,"value":"c"`),
+    (`,{"epoch":3,"value":"d"}`, ""),
+    (`"retained_from":2`, `"retained_from":1`),
+  )
+
+  expect json.try_decode<Replica<Text>>(json.encode(new_leader()).replace(good, bad)) is none
+}
+
+test "an answer is read only if it ends within its run" {
+  shared_end = each(0..=4)
+  text = "\{\"run\":\{\"epoch\":2,\"start\":1,\"end\":3},\"shared_end\":{shared_end}}"
+  expect (json.try_decode<Answer>(text) is not none) == (1 <= shared_end <= 3)
+}
+
+test "a patch with any one byte changed is rejected, refused, or spares the committed entry" {
+  message = bytes.encode(sample_patch())
+  var applied = 0
+  for at in 0..message.size {
+    for byte in 0..=255 {
+      var damaged = copy message, follower = old_leader()
+      damaged[at] = u8(byte)
+      patch = bytes.try_decode<Patch<Text>>(damaged) else continue
+      repair = follower.apply(patch) catch _ {
+        expect follower == old_leader()
+        continue
+      }
+
+      applied += 1
+      expect follower.summary.epoch_at(0) == 1 and follower.summary.committed >= 1
+      expect repair.abandoned == old_leader().entries[1..]
+    }
+  }
+
+  // There's no checksum, so a change to a value or to the snapshot isn't noticed.
+  expect applied > message.size
 }
