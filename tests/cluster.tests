@@ -1,12 +1,15 @@
 // Runs a small cluster through elections, writes, compactions and repairs, and compares each repair
 // with a model that keeps every entry and compares them one by one. Any server can win an election
-// and any entry can be committed, so some repairs have to be refused.
+// and any entry can be committed, so some repairs have to be refused. Any message can be lost,
+// overtaken, or delivered again, even after the leader has changed.
 
-import diverged { Entry, Epoch, Fork, Replica, Search }
+import diverged { Answer, Entry, Epoch, Fork, Patch, Plan, Question, Refusal, Replica, Search }
 import random
 
 type ServerId = Int where 0 <= it < 3
 type Few = Int where 0 <= it <= 3
+type Age = Int where 0 <= it < 30
+type Model = List<Entry<Int>>
 
 type Event =
   | elect(ServerId)
@@ -15,13 +18,25 @@ type Event =
   | commit(ServerId, Few)
   | compact(ServerId, Few)
   | repair(ServerId)
-  // One message of a slow repair, which other events can overtake.
+  // The server sends the next message of its search, or begins a new one.
   | exchange(ServerId)
+  // Delivers a message, counting back from the newest. It can be delivered again later.
+  | deliver(Age)
+
+// What's sent to or from one follower. `searched` is its log as it was when its search began.
+type Message =
+  | question(Question)
+  | answer(Answer)
+  | fork(Fork, searched: Model)
+  | patch(Patch<Int>, searched: Model, sender: Server, epoch: Epoch)
+
+type Envelope { follower: ServerId, message: Message, was_delivered: Bool = false }
 
 type Server {
   log: Replica<Int> = Replica.new(),
-  model: List<Entry<Int>> = [],
+  model: Model = [],
   search: Search? = none,
+  searched: Model = [],
 }
 
 type Cluster {
@@ -29,10 +44,23 @@ type Cluster {
   leader: ServerId = 0,
   epoch: Epoch = 0,
   writes: Int = 0,
+  network: List<Envelope> = [],
   outcomes: Set<Outcome> = Set(),
 }
 
-type Outcome = in_sync | truncated | caught_up | took_snapshot | refused | stale
+type Outcome =
+  | in_sync
+  | truncated
+  | caught_up
+  | took_snapshot
+  | refused
+  | stale_fork
+  | stale_patch
+  | committed_since_patch
+  | applied_late_patch
+  | applied_deposed_patch
+  | applied_repeat
+  | refused_repeat
 
 fn snapshot_of(entries: [Entry<Int>]) -> Text { "{entries.map(entry => entry.value)}" }
 
@@ -76,57 +104,148 @@ fn Cluster.run(edit self, event: Event) {
       end = server.log.summary.committed
       server.log.compact(end, snapshot_of(server.model[..end]), keep)
     }
-    :repair(id) => @repair(id, none)
+    :repair(id) => @repair(id)
     :exchange(id) => @exchange(id)
+    :deliver(age) => if not @network.is_empty() { @deliver(max(@network.size - 1 - age, 0)) }
   }
 
   for server in @servers { server.check() }
 }
 
+fn Cluster.send(edit self, follower: ServerId, take message: Message) {
+  @network.push(Envelope { follower, message })
+}
+
 fn Cluster.exchange(edit self, id: ServerId) {
-  var search = @servers[id].search.take() else Search.new(@servers[id].log.summary)
-  match search.progress() {
+  edit server = @servers[id]
+  if server.search is none { server.searched = server.model }
+  search = server.search.take() else Search.new(server.log.summary)
+  message: Message = match search.progress() {
     :ask(question) => {
-      search.receive(question.answer(@servers[@leader].log.summary))
-      @servers[id].search = search
+      server.search = search
+      :question(question)
     }
-    :found(fork) => @repair(id, fork)
+    :found(fork) => :fork(fork, server.searched)
+  }
+
+  @send(id, message)
+}
+
+fn Cluster.deliver(edit self, index: Size) {
+  Envelope { follower: id, message, was_delivered } = copy @network[index]
+  @network[index].was_delivered = true
+
+  match message {
+    :question(question) => @send(id, :answer(question.answer(@servers[@leader].log.summary)))
+    :answer(answer) => if edit @servers[id].search is some(search) { search.receive(answer) }
+    :fork(fork, searched) => @receive_fork(id, fork, searched)
+    :patch(patch, searched, sender, epoch) => {
+      // A leader never rewrites its own log. Followers here don't even drop a deposed leader's
+      // patch, which still has to be right for that leader's log as it was.
+      if id == @leader and epoch < @epoch { return }
+      is_applied = @receive_patch(id, patch, searched, sender, epoch)
+      if was_delivered {
+        @outcomes.add(if is_applied { :applied_repeat } else { :refused_repeat })
+      }
+    }
   }
 }
 
-fn Cluster.repair(edit self, id: ServerId, late_fork: Fork?) {
+// The refusal that the model expects, if any.
+fn refusal_for(is_stale: Bool, shared: Int, committed: Int) -> Refusal? {
+  if is_stale { return :stale }
+  if shared < committed { :would_discard_committed(shared, committed) } else { none }
+}
+
+fn Cluster.receive_fork(edit self, id: ServerId, fork: Fork, searched: Model) {
   leader = copy @servers[@leader]
-  edit follower = @servers[id]
-  before = copy follower.log.summary
-  shared = common_prefix(follower.model, leader.model)
+  shared = common_prefix(searched, leader.model)
+  expected = refusal_for(fork.shared != shared, shared, fork.committed)
 
-  repair = (if late_fork is some(fork) {
-    follower.log.apply(leader.log.patch_for(fork))
-  } else {
-    follower.log.repair_from(leader.log)
-  }) catch refusal {
-    is_overtaken = late_fork is not none and refusal == :stale
-    if not is_overtaken {
-      expect refusal is :would_discard_committed(start, end)
-        and shared == start < end <= before.committed
-    }
-
-    @outcomes.add(if is_overtaken { :stale } else { :refused })
+  patch = leader.log.patch_for(fork) catch refusal {
+    expect refusal == expected
+    @outcomes.add(if refusal == :stale { :stale_fork } else { :refused })
     return
   }
 
-  needs_snapshot = shared < leader.log.summary.retained_from
-  expect before.committed <= shared
-  expect repair.abandoned == follower.model[shared..]
-  expect (repair.plan.snapshot is not none) == needs_snapshot
-  if not needs_snapshot {
-    expect follower.log.summary.retained_from == before.retained_from
+  expect expected is none
+  @send(id, :patch(patch, searched, leader, @epoch))
+}
+
+// Returns whether the patch was applied.
+fn Cluster.receive_patch(
+  edit self,
+  id: ServerId,
+  patch: Patch<Int>,
+  searched: Model,
+  sender: Server,
+  epoch: Epoch,
+) -> Bool {
+  before = copy @servers[id]
+  shared = common_prefix(before.model, sender.model)
+  expected = refusal_for(before.model != searched, shared, before.log.summary.committed)
+
+  repair = @servers[id].log.apply(patch) catch refusal {
+    expect refusal == expected and @servers[id].log == before.log
+    @outcomes.add(if refusal == :stale { :stale_patch } else { :committed_since_patch })
+    return false
   }
 
-  follower.model = leader.model
+  expect expected is none
+  if epoch < @epoch {
+    @outcomes.add(:applied_deposed_patch)
+  } else {
+    // However late the patch is, it cuts nothing that its leader has now.
+    expect shared == common_prefix(before.model, @servers[@leader].model)
+    if sender.model != @servers[@leader].model { @outcomes.add(:applied_late_patch) }
+  }
 
-  if repair.plan.steps().is_empty() { @outcomes.add(:in_sync) }
-  for step in repair.plan.steps() {
+  @check_repair(id, before, sender, repair.plan, repair.abandoned)
+  true
+}
+
+fn Cluster.repair(edit self, id: ServerId) {
+  before = copy @servers[id]
+  leader = copy @servers[@leader]
+  shared = common_prefix(before.model, leader.model)
+  expected = refusal_for(false, shared, before.log.summary.committed)
+
+  repair = @servers[id].log.repair_from(leader.log) catch refusal {
+    expect refusal == expected and @servers[id].log == before.log
+    @outcomes.add(:refused)
+    return
+  }
+
+  expect expected is none
+  @check_repair(id, before, leader, repair.plan, repair.abandoned)
+}
+
+fn Cluster.check_repair(
+  edit self,
+  id: ServerId,
+  before: Server,
+  leader: Server,
+  plan: Plan,
+  abandoned: [Entry<Int>],
+) {
+  shared = common_prefix(before.model, leader.model)
+  needs_snapshot = shared < leader.log.summary.retained_from
+  expect before.log.summary.committed <= shared
+  expect abandoned == before.model[shared..]
+  expect (plan.snapshot is not none) == needs_snapshot
+
+  (old_log, new_log) = (before.log.summary, @servers[id].log.summary)
+  if needs_snapshot {
+    expect new_log.committed == leader.log.summary.snapshot_end
+  } else {
+    expect new_log.retained_from == old_log.retained_from and new_log.committed == old_log.committed
+  }
+
+  // After each event, every log is compared with its model.
+  @servers[id].model = leader.model
+
+  if plan.steps().is_empty() { @outcomes.add(:in_sync) }
+  for step in plan.steps() {
     @outcomes.add(match step {
       :truncate(_, _) => :truncated
       :install_snapshot(_) => :took_snapshot
@@ -143,14 +262,17 @@ test "every repair agrees with the model" (events: List<Event>) {
 fn random_event(edit rng: random.Rng) -> Event {
   id = ServerId(rng.below(3))
   few = Few(rng.below(4))
-  match rng.below(12) {
+  match rng.below(30) {
     0..=1 => :elect(id)
     2..=4 => :write(few)
     5 => :replicate(id, few)
     6 => :commit(id, few)
     7 => :compact(id, few)
     8 => :repair(id)
-    else => :exchange(id)
+    9..=15 => :exchange(id)
+    16..=24 => :deliver(0)
+    25..=27 => :deliver(Age(few))
+    else => :deliver(Age(rng.below(30)))
   }
 }
 
@@ -158,9 +280,9 @@ test "long runs agree with the model too, and reach every outcome" {
   var outcomes = Set<Outcome>(), rng = random.new(1)
   for _ in 0..300 {
     var cluster = Cluster {}
-    for _ in 0..150 { cluster.run(random_event(edit rng)) }
+    for _ in 0..400 { cluster.run(random_event(edit rng)) }
     outcomes.add_all(cluster.outcomes)
   }
 
-  expect outcomes == Set.of(Outcome.all)
+  expect Set.of(Outcome.all).difference(outcomes).keys() == []
 }
