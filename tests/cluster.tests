@@ -1,10 +1,12 @@
 // Runs a small cluster through elections, writes, compactions and repairs, and compares each repair
 // with a model that keeps every entry and compares them one by one. Any server can win an election
 // and any entry can be committed, so some repairs have to be refused. Any message can be lost,
-// overtaken, or delivered again, even after the leader has changed.
+// overtaken, or delivered again, even after the leader has changed. It all runs once on replicas,
+// and once on storage of the servers' own, where other events can interrupt a catch-up.
 
-import diverged { Answer, Entry, Epoch, Fork, Patch, Plan, Question, Refusal, Replica, Search }
+import diverged { Answer, Entry, Epoch, Fork, Question, Refusal, Replica, Search }
 import random
+import ./logs { Disk, Log, Reply, Started }
 
 type ServerId = Int where 0 <= it < 3
 type Few = Int where 0 <= it <= 3
@@ -18,6 +20,8 @@ type Event =
   | commit(ServerId, Few)
   | compact(ServerId, Few)
   | repair(ServerId)
+  // A few more entries of a catch-up arrive.
+  | catch_up(ServerId, Few)
   // The server sends the next message of its search, or begins a new one.
   | exchange(ServerId)
   // Delivers a message, counting back from the newest. It can be delivered again later.
@@ -28,19 +32,20 @@ type Message =
   | question(Question)
   | answer(Answer)
   | fork(Fork, searched: Model)
-  | patch(Patch<Int>, searched: Model, sender: Server, epoch: Epoch)
+  | patch(Reply, searched: Model, sender: Server, epoch: Epoch)
 
 type Envelope { follower: ServerId, message: Message, was_delivered: Bool = false }
 
 type Server {
-  log: Replica<Int> = Replica.new(),
+  log: Log,
   model: Model = [],
   search: Search? = none,
   searched: Model = [],
+  awaited: Model = [],
 }
 
 type Cluster {
-  servers: List<Server> = [Server {}, Server {}, Server {}],
+  servers: List<Server>,
   leader: ServerId = 0,
   epoch: Epoch = 0,
   writes: Int = 0,
@@ -61,6 +66,14 @@ type Outcome =
   | applied_deposed_patch
   | applied_repeat
   | refused_repeat
+  | interrupted_catch_up
+
+type Storage = replica | own
+
+fn Cluster.new(storage: Storage) -> Cluster {
+  log: Log = if storage == :replica { :replica(Replica.new()) } else { :disk(Disk {}) }
+  Cluster { servers: List.filled(3, Server { log }) }
+}
 
 fn snapshot_of(entries: [Entry<Int>]) -> Text { "{entries.map(entry => entry.value)}" }
 
@@ -71,19 +84,28 @@ fn common_prefix(a: [Entry<Int>], b: [Entry<Int>]) -> Int {
 }
 
 fn Server.append(edit self, entry: Entry<Int>) {
-  @log.append(entry.epoch, entry.value)
+  @log.append(entry)
   @model.push(entry)
+
+  // A catch-up is given up if anything else is appended.
+  if @awaited.first() == entry { @awaited.remove(0) } else { @awaited.clear() }
 }
 
 fn Server.check(self) {
-  expect @log.entries == @model[@log.summary.retained_from..]
-  end = @log.summary.snapshot_end
-  if end > 0 { expect @log.snapshot == snapshot_of(@model[..end]).bytes }
+  summary = @log.summary()
+  expect summary.end() == @model.size
+  for offset, entry in @model { expect summary.epoch_at(offset) == entry.epoch }
+  expect @log.entries() == @model[summary.retained_from..]
+  end = summary.snapshot_end
+  if end > 0 { expect @log.snapshot() == snapshot_of(@model[..end]).bytes }
 }
 
 fn Cluster.run(edit self, event: Event) {
   match event {
-    :elect(id) => (@leader, @epoch) = (id, @epoch + 1)
+    :elect(id) => {
+      (@leader, @epoch) = (id, @epoch + 1)
+      @servers[id].awaited.clear()
+    }
     :write(count) => for _ in 0..count {
       @writes += 1
       @servers[@leader].append(Entry { epoch: @epoch, value: @writes })
@@ -97,14 +119,18 @@ fn Cluster.run(edit self, event: Event) {
     }
     :commit(id, count) => {
       edit log = @servers[id].log
-      log.commit(min(log.summary.committed + count, log.summary.end()))
+      log.commit(min(log.summary().committed + count, log.summary().end()))
     }
     :compact(id, keep) => {
       edit server = @servers[id]
-      end = server.log.summary.committed
+      end = server.log.summary().committed
       server.log.compact(end, snapshot_of(server.model[..end]), keep)
     }
     :repair(id) => @repair(id)
+    :catch_up(id, count) => {
+      edit server = @servers[id]
+      for entry in copy server.awaited.first_items(count) { server.append(entry) }
+    }
     :exchange(id) => @exchange(id)
     :deliver(age) => if not @network.is_empty() { @deliver(max(@network.size - 1 - age, 0)) }
   }
@@ -119,7 +145,7 @@ fn Cluster.send(edit self, follower: ServerId, take message: Message) {
 fn Cluster.exchange(edit self, id: ServerId) {
   edit server = @servers[id]
   if server.search is none { server.searched = server.model }
-  search = server.search.take() else Search.new(server.log.summary)
+  search = server.search.take() else Search.new(server.log.summary())
   message: Message = match search.progress() {
     :ask(question) => {
       server.search = search
@@ -136,7 +162,7 @@ fn Cluster.deliver(edit self, index: Size) {
   @network[index].was_delivered = true
 
   match message {
-    :question(question) => @send(id, :answer(question.answer(@servers[@leader].log.summary)))
+    :question(question) => @send(id, :answer(question.answer(@servers[@leader].log.summary())))
     :answer(answer) => if edit @servers[id].search is some(search) { search.receive(answer) }
     :fork(fork, searched) => @receive_fork(id, fork, searched)
     :patch(patch, searched, sender, epoch) => {
@@ -162,7 +188,7 @@ fn Cluster.receive_fork(edit self, id: ServerId, fork: Fork, searched: Model) {
   shared = common_prefix(searched, leader.model)
   expected = refusal_for(fork.shared != shared, shared, fork.committed)
 
-  patch = leader.log.patch_for(fork) catch refusal {
+  patch = leader.log.reply_to(fork) catch refusal {
     expect refusal == expected
     @outcomes.add(if refusal == :stale { :stale_fork } else { :refused })
     return
@@ -176,14 +202,14 @@ fn Cluster.receive_fork(edit self, id: ServerId, fork: Fork, searched: Model) {
 fn Cluster.receive_patch(
   edit self,
   id: ServerId,
-  patch: Patch<Int>,
+  patch: Reply,
   searched: Model,
   sender: Server,
   epoch: Epoch,
 ) -> Bool {
   before = copy @servers[id]
   shared = common_prefix(before.model, sender.model)
-  expected = refusal_for(before.model != searched, shared, before.log.summary.committed)
+  expected = refusal_for(before.model != searched, shared, before.log.summary().committed)
 
   repair = @servers[id].log.apply(patch) catch refusal {
     expect refusal == expected and @servers[id].log == before.log
@@ -200,7 +226,7 @@ fn Cluster.receive_patch(
     if sender.model != @servers[@leader].model { @outcomes.add(:applied_late_patch) }
   }
 
-  @check_repair(id, before, sender, repair.plan, repair.abandoned)
+  @check_repair(id, before, sender, repair)
   true
 }
 
@@ -208,7 +234,7 @@ fn Cluster.repair(edit self, id: ServerId) {
   before = copy @servers[id]
   leader = copy @servers[@leader]
   shared = common_prefix(before.model, leader.model)
-  expected = refusal_for(false, shared, before.log.summary.committed)
+  expected = refusal_for(false, shared, before.log.summary().committed)
 
   repair = @servers[id].log.repair_from(leader.log) catch refusal {
     expect refusal == expected and @servers[id].log == before.log
@@ -217,33 +243,32 @@ fn Cluster.repair(edit self, id: ServerId) {
   }
 
   expect expected is none
-  @check_repair(id, before, leader, repair.plan, repair.abandoned)
+  @check_repair(id, before, leader, repair)
 }
 
-fn Cluster.check_repair(
-  edit self,
-  id: ServerId,
-  before: Server,
-  leader: Server,
-  plan: Plan,
-  abandoned: [Entry<Int>],
-) {
+fn Cluster.check_repair(edit self, id: ServerId, before: Server, leader: Server, repair: Started) {
+  Started { plan, abandoned, awaited } = repair
   shared = common_prefix(before.model, leader.model)
-  needs_snapshot = shared < leader.log.summary.retained_from
-  expect before.log.summary.committed <= shared
+  needs_snapshot = shared < leader.log.summary().retained_from
+  expect before.log.summary().committed <= shared
   expect abandoned == before.model[shared..]
   expect (plan.snapshot is not none) == needs_snapshot
 
-  (old_log, new_log) = (before.log.summary, @servers[id].log.summary)
+  (old_log, new_log) = (before.log.summary(), @servers[id].log.summary())
   if needs_snapshot {
-    expect new_log.committed == leader.log.summary.snapshot_end
+    expect new_log.committed == leader.log.summary().snapshot_end
   } else {
     expect new_log.retained_from == old_log.retained_from and new_log.committed == old_log.committed
   }
 
-  // After each event, every log is compared with its model.
-  @servers[id].model = leader.model
+  // After each event, every log is compared with its model. So the follower matches the leader,
+  // once the awaited entries have been appended.
+  arrived = leader.model.size - awaited.size
+  expect arrived >= shared and awaited == leader.model[arrived..]
+  @servers[id].model = leader.model[..arrived]
+  @servers[id].awaited = awaited
 
+  if not before.awaited.is_empty() { @outcomes.add(:interrupted_catch_up) }
   if plan.steps().is_empty() { @outcomes.add(:in_sync) }
   for step in plan.steps() {
     @outcomes.add(match step {
@@ -255,14 +280,14 @@ fn Cluster.check_repair(
 }
 
 test "every repair agrees with the model" (events: List<Event>) {
-  var cluster = Cluster {}
+  var cluster = Cluster.new(each(Storage.all))
   for event in events { cluster.run(event) }
 }
 
 fn random_event(edit rng: random.Rng) -> Event {
   id = ServerId(rng.below(3))
   few = Few(rng.below(4))
-  match rng.below(30) {
+  match rng.below(32) {
     0..=1 => :elect(id)
     2..=4 => :write(few)
     5 => :replicate(id, few)
@@ -272,17 +297,20 @@ fn random_event(edit rng: random.Rng) -> Event {
     9..=15 => :exchange(id)
     16..=24 => :deliver(0)
     25..=27 => :deliver(Age(few))
+    28..=29 => :catch_up(id, few)
     else => :deliver(Age(rng.below(30)))
   }
 }
 
 test "long runs agree with the model too, and reach every outcome" {
+  storage = each(Storage.all)
   var outcomes = Set<Outcome>(), rng = random.new(1)
   for _ in 0..300 {
-    var cluster = Cluster {}
+    var cluster = Cluster.new(storage)
     for _ in 0..400 { cluster.run(random_event(edit rng)) }
     outcomes.add_all(cluster.outcomes)
   }
 
-  expect Set.of(Outcome.all).difference(outcomes).keys() == []
+  missed = Set.of(Outcome.all).difference(outcomes).keys()
+  expect missed == if storage == :replica { [:interrupted_catch_up] } else { [] }
 }
