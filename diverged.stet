@@ -10,6 +10,7 @@ import ./core/fork
 import ./core/history
 import ./core/plan
 import ./core/replica
+import ./core/rules
 import ./core/search
 import ./core/summary
 
@@ -39,5 +40,22 @@ pub type Repair<T> = replica.Repair<T>
 
 // Runs the exchange and makes the plan, for a caller that has both summaries.
 pub fn plan_repair(follower: Summary, leader: Summary) -> Plan fails Refusal {
+  spec is_one_cluster = fork.are_related(follower.history, leader.history)
+
+  // It's refused just when it would discard a committed entry, and otherwise `prepare` accepts it.
+  claim if is_one_cluster {
+    if rules.share_up_to(follower, leader, follower.committed) {
+      succeeds and result.fits(follower)
+    } else {
+      fails :would_discard_committed(_, _)
+    }
+  }
+
+  claim if succeeds { rules.can_be_taken(result.steps(), follower, leader) }
+  claim if is_one_cluster and succeeds {
+    rules.cut_just_the_unshared(result.steps(), follower, leader)
+      and rules.use_snapshot_just_if_needed(result.steps(), follower, leader)
+  }
+
   Plan.new(leader, search.find_fork(follower, leader))
 }

@@ -1,8 +1,11 @@
-// What a repair promises, in terms of the logs before and after it. Nothing here looks at a plan.
+// What a repair promises, in terms of the logs before and after it, or of the steps that a server
+// with its own storage is told to take. Nothing here looks at how a plan is made.
 
 import ./fork { agree_at, are_related }
 import ./history { Offset }
+import ./plan { Step }
 import ./replica { Entry, Replica }
+import ./summary { Summary }
 
 pub spec fn share<T: Owned + Copy>(a: Replica<T>, b: Replica<T>, offset: Offset) -> Bool {
   agree_at(a.summary.history, b.summary.history, offset)
@@ -64,4 +67,34 @@ pub spec fn are_the_unshared<T: Owned + Copy>(
     and every offset in 0..follower.summary.end() {
       share(follower, leader, offset) == (offset < first)
     }
+}
+
+// The leader has each of the follower's entries before `end`, if only in its snapshot.
+pub spec fn share_up_to(follower: Summary, leader: Summary, end: Offset) -> Bool {
+  every offset in 0..end { agree_at(follower.history, leader.history, offset) }
+}
+
+// The steps truncate each of the follower's entries that the leader lacks, and no other.
+pub spec fn cut_just_the_unshared(steps: [Step], follower: Summary, leader: Summary) -> Bool {
+  every offset in 0..follower.end() {
+    agree_at(follower.history, leader.history, offset)
+      != steps.any(step => step is :truncate(start, end) and start <= offset < end)
+  }
+}
+
+// The steps install a snapshot just if the follower lacks an entry that the leader has compacted.
+pub spec fn use_snapshot_just_if_needed(steps: [Step], follower: Summary, leader: Summary) -> Bool {
+  steps.any(step => step is :install_snapshot(_))
+    != share_up_to(follower, leader, leader.retained_from)
+}
+
+// No step cuts a committed entry, or asks the leader for something that it doesn't have.
+pub spec fn can_be_taken(steps: [Step], follower: Summary, leader: Summary) -> Bool {
+  every step in steps {
+    match step {
+      :truncate(start, end) => follower.committed <= start < end and end == follower.end()
+      :install_snapshot(end) => follower.committed < end and end == leader.snapshot_end
+      :catch_up(start, end) => leader.retained_from <= start < end and end == leader.end()
+    }
+  }
 }
