@@ -4,7 +4,7 @@ import ./core/fork { agree_at, are_related }
 import ./core/rules
 import ./core/search { find_fork }
 import ./core/summary { keeps_committed }
-import ./diverged { Fork, Offset, Plan, Refusal, Repair, Replica, Summary }
+import ./diverged { Fork, Offset, Patch, Plan, Refusal, Repair, Replica, Summary }
 
 // Over a network, a fork can come from stale answers, from two leaders, or from an older state of
 // the follower. So this takes any fork at all, and shows that the repair is either right or
@@ -25,6 +25,31 @@ pub fn repair_at_any_fork(
   }
 
   follower.apply(leader.patch_for(fork))
+}
+
+// Those rules are about the leader's log as it was, so they'd let a late patch cut entries that the
+// follower has been sent since. This shows that a patch is only applied to the log that searched.
+pub fn apply_late(
+  edit follower: Replica<Text>,
+  searched: Summary,
+  leader: Replica<Text>,
+) -> Repair<Text> fails Refusal {
+  spec before = (old follower).summary
+
+  claim if succeeds and are_related(before.history, searched.history) {
+    before.end() == searched.end() and rules.share_up_to(before, searched, before.end())
+  }
+
+  follower.apply(leader.patch_for(find_fork(searched, leader.summary)))
+}
+
+// When any patch at all comes twice in a row, the second copy is refused, or has nothing to do.
+pub fn repeat_is_harmless(take follower: Replica<Text>, patch: Patch<Text>) -> Bool {
+  claim result
+
+  _ = follower.apply(patch) catch _ { return true }
+  again = follower.apply(patch) catch refusal { return refusal == :stale }
+  again.plan.steps().is_empty()
 }
 
 // A server with storage of its own. That's a list of every entry's value, whose first items stand

@@ -81,6 +81,13 @@ pub fn Plan.new(leader: Summary, fork: Fork) -> Plan fails Refusal {
     }
   }
 
+  // However stale the fork is, logs from one cluster are never reported as unrelated.
+  claim every follower: History {
+    if fork.describes(follower) and are_related(follower, leader.history) {
+      never fails :unrelated_logs(_)
+    }
+  }
+
   if fork.next_epoch is some(epoch) and leader.epoch_at(fork.shared) == epoch { fail :stale }
   if fork.last_shared is some(run) {
     own = leader.history.run_at(fork.shared - 1) else fail :stale
