@@ -81,3 +81,39 @@ test "there are at most two questions for each binary digit in the number of uns
   expect count_questions(10_000, 1) == 2
   expect count_questions(10_000, 1023) <= 20
 }
+
+// What the leader has after the entries that it shares.
+type Tail = nothing | more_of_the_run | earlier_epoch | later_epochs
+
+test "the bound holds wherever the fork is, and whatever the leader has after it" {
+  tail = each(Tail.all)
+  for epochs in 1..=40 {
+    var follower = Summary.new()
+    for n in 1..=epochs { follower.append(Epoch(2 * n), 3) }
+
+    for shared in 0..=follower.end() {
+      var leader = copy follower
+      leader.truncate(shared)
+      last = leader.history.last_epoch() else 0
+      match tail {
+        :nothing => {}
+        :more_of_the_run => if shared % 3 == 0 { leader.append(last, 200) }
+        :earlier_epoch => leader.append(last + 1, 200)
+        :later_epochs => for epoch in 100..300 { leader.append(Epoch(epoch)) }
+      }
+
+      leader.commit(leader.end())
+      leader.compact(leader.end() / 2)
+
+      var search = Search.new(follower), count = 0
+      while search.progress() is :ask(question) {
+        search.receive(question.answer(leader))
+        count += 1
+      }
+
+      unseen = epochs - shared.ceil_div(3)
+      expect search.progress() is :found(fork) and fork.shared == shared
+      expect count <= if unseen == 0 { 1 } else { 2 * unseen.to_radix(2, 1).size }
+    }
+  }
+}
