@@ -4,6 +4,8 @@
 // log. The leader has all of the early runs, perhaps part of the next, and none of the rest, so the
 // follower can search for the boundary. It starts at its newest run, since most forks are recent.
 
+part question_bound
+
 import bytes { Bytes }
 import json { Json }
 import ./fork { Fork, agree_at, are_related, part_at }
@@ -43,6 +45,7 @@ pub type Search {
 }
   claim @low <= @high <= @follower.history.runs.size
   claim @confirmed <= @follower.end()
+  claim if @low > 0 { @confirmed <= @follower.history.runs[@low - 1].end } else { @confirmed == 0 }
 
 pub fn Search.new(take follower: Summary) -> Search {
   Search { low: 0, high: follower.history.runs.size, confirmed: 0, follower }
@@ -65,6 +68,10 @@ pub fn Search.receive(edit self, answer: Answer) {
 
   claim every leader: History {
     if (old self).is_true_of(leader) and answer.is_true_of(leader) { @is_true_of(leader) }
+  }
+
+  claim every count: Size {
+    if (old self).is_on_pace(count) and self != old self { @is_on_pace(count + 1) }
   }
 
   if @low == @high { return }

@@ -117,3 +117,8 @@ test "the bound holds wherever the fork is, and whatever the leader has after it
     }
   }
 }
+
+test "the proved bound is reached, so it can't be lowered" {
+  (unseen, questions) = each((0, 1), (1, 2), (2, 4), (4, 6), (512, 20))
+  expect questions_asked(with_epochs(10_000), with_epochs(10_000 - unseen)) == questions
+}
