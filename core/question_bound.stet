@@ -5,6 +5,8 @@ part of search
 // Runs an exchange as a follower does, and returns the number of questions. An answer that's
 // ignored changes nothing, so a network can only add the questions that are sent again.
 pub fn questions_asked(follower: Summary, leader: Summary) -> Size {
+  claim result == Question.answer.calls.size
+
   // There's one question if the leader saw the follower's last epoch. Otherwise there are at most
   // two for each binary digit in the number of the follower's epochs that it missed.
   claim if are_related(follower.history, leader.history) {
@@ -15,7 +17,7 @@ pub fn questions_asked(follower: Summary, leader: Summary) -> Size {
   var search = Search.new(follower), count: Size = 0
   while search.progress() is :ask(question) {
     invariant search.follower == follower and search.is_true_of(leader.history)
-    invariant search.is_on_pace(count)
+    invariant count == Question.answer.calls.size and search.is_on_pace(count)
     invariant count + search.high - search.low <= follower.history.runs.size
     decreases search.high - search.low
 
