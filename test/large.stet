@@ -27,6 +27,16 @@ fn check_repair(take follower: Replica<Int>, leader: Replica<Int>) {
   }
 }
 
+// The follower compares a snapshot's history with its own, here for a million shared epochs.
+fn check_long_shared_history() {
+  var follower = long_log(0), leader = long_log(0)
+  for n in 0..million { follower.append(Epoch(2 * million), n) }
+  leader.append(Epoch(2 * million + 1), 0)
+  leader.commit(leader.summary.end())
+  leader.compact(leader.summary.end(), "state")
+  check_repair(follower, leader)
+}
+
 fn main() {
   var leader = long_log(0)
   check_repair(long_log(1), leader)
@@ -34,4 +44,6 @@ fn main() {
   leader.commit(2 * million)
   leader.compact(million + million / 2, "state")
   check_repair(long_log(1), leader)
+
+  check_long_shared_history()
 }
