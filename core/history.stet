@@ -103,12 +103,12 @@ internal fn History.agrees_before(self, other: History, end: Offset) -> Bool {
 
   var index = 0, checked = 0
   while checked < end {
-    invariant 0 <= index and 0 <= checked <= end
+    // The logs agree before `checked`, where the next run begins in both.
+    invariant every offset in 0..checked { @epoch_at(offset) == other.epoch_at(offset) }
     invariant if checked < end {
       @runs.get(index)?.start == checked and other.runs.get(index)?.start == checked
     }
 
-    invariant every offset in 0..checked { @epoch_at(offset) == other.epoch_at(offset) }
     decreases end - checked
 
     (own, theirs) = (@runs[index], other.runs[index])
