@@ -8,6 +8,8 @@
 - **Who stops a deposed leader?** The caller. A log doesn't show who leads now, since a rightful
   leader may not have written anything yet, so the package believes whoever it's told is the leader.
 - **Whose word is it that an entry is committed?** The follower's own commit mark.
+- **Who notices a damaged message?** The caller's transport. The package rejects one that
+  contradicts itself, but has no checksum.
 
 ## Rules that must always hold
 They are about logs in which each epoch had one leader, so that two logs with the same epoch at the
@@ -20,6 +22,11 @@ same offset are the same up to there.
 5. Every entry that the follower loses and the leader never had is handed back, and no other.
 6. The exchange is short, and finds exactly the shared prefix, however much either log has compacted.
 7. A late or repeated message never makes a repair cut in the wrong place.
+
+These hold for any logs:
+
+8. No message, however damaged, takes back a commit or changes a committed entry's epoch.
+9. A log, a fork, a plan or a patch whose offsets or epochs contradict each other can't be read.
 
 ## Other rules
 - A commit mark never goes back. An earlier one is ignored, and one past the log's end is an error.

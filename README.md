@@ -82,6 +82,10 @@ fn main() {
     install a snapshot of 0..8000
     catch up on 8000..10000
 
+`prepare` counts a snapshot as installed, so have the snapshot in hand before you call it. A
+catch-up can stop at any entry, and the next repair starts from there. The package doesn't see its
+pieces, so drop one that doesn't start at `follower.end()`, or that belongs to an earlier plan.
+
 ## What it relies on
 - **Each epoch has one leader,** which never rewrites an entry. So two logs with the same epoch at
   the same offset are the same up to there, as in Raft. Only epochs are compared, so
@@ -89,24 +93,50 @@ fn main() {
 - **You drop messages from a deposed leader.** A log doesn't show who leads now.
 
 ## What's proved
-For logs that had one leader in each epoch:
+For logs that had one leader in each epoch, with a `Replica`:
 - After a repair, the two logs end at the same offset, have the same epoch at every offset, and have
   the same entry wherever both retain one.
 - If the follower shares every entry that the leader has compacted away, it keeps its own snapshot
   and all the entries that they share. Only otherwise does it get the leader's snapshot.
 - `repair_from` is refused exactly when the leader lacks an entry that the follower has committed.
-  A refusal changes nothing.
 - The abandoned entries are exactly the follower's entries that the leader lacks.
 - Whatever `Fork` reaches the leader, applying its patch either keeps those rules, for the leader's
-  log as it was then, or is refused and changes nothing (proved.stet).
-- An exchange with one leader ends, and finds exactly the shared prefix, whatever is compacted.
+  log as it was then, or is refused.
+- A late patch is refused unless the follower's log has the same end and epochs as when it searched.
 
-For any logs, no call panics, short of running out of memory. The rules are stated in
-core/rules.stet. They're proved for a `Replica` of Int, or of Text in proved.stet, and the code never
-looks inside a value.
+For such logs, with your own storage:
+- `plan_repair` is refused exactly when the leader lacks an entry that the follower has committed.
+  Otherwise its steps truncate just the entries that the leader lacks, use a snapshot just when one
+  is needed, and ask only for what the leader still has.
+- Whatever `Fork` reaches the leader, either `Plan.new` or `prepare` refuses it, or taking the steps
+  leaves the follower with the leader's values and epochs, having truncated just what it didn't
+  share. That's proved for storage that's a list, with a catch-up that isn't interrupted.
 
-**Only tested:** the number of questions, the text that's shown for steps and failures, and that
-messages read back from JSON and bytes. Repairs are also compared with a plain model in a simulated
-cluster. **Checked at run time:** a message or a log that's read is rejected if its offsets or epochs
-don't fit together, and passing a negative number as an `Offset` panics in the caller. Carrying out a
-plan's steps on your own storage is up to you.
+For such logs, in an exchange with a leader whose log doesn't change meanwhile:
+- It ends, and finds exactly the shared prefix, whatever is compacted.
+- It takes one question if the leader saw the follower's last epoch, and at most 2 log2(n) + 2 if it
+  missed n of them. That doesn't count a question that you send again.
+
+For any logs and any message that can be read:
+- No call takes back a commit, or changes a committed entry's epoch, or its value while a `Replica`
+  retains it.
+- A refusal changes nothing.
+- If a patch is applied twice in a row, the second is refused or has no steps.
+- No call panics, short of running out of memory.
+
+The rules are stated in core/rules.stet, proved.stet and core/question_bound.stet. They're proved
+for a `Replica` of Int, or of Text in proved.stet, and the code never looks inside a value.
+
+**Only tested:** the offsets and epochs that a refusal names, the text that's shown for steps and
+failures, and that messages read back from JSON and bytes. A simulated cluster compares repairs with
+a plain model, on replicas and on storage of its own, while messages are lost, late and repeated,
+leaders change and catch-ups are interrupted.
+
+**Checked at run time:** a log, a `Fork`, a `Plan` or a `Patch` is rejected when it's read if its
+offsets or epochs contradict each other, and so is an empty run, or an `Answer` that ends outside
+its run. The follower refuses a snapshot whose epochs differ from its own before the fork. Passing a
+negative number as an `Offset` panics in the caller.
+
+**Not checked:** messages have no checksum, so damage that leaves one consistent goes unnoticed, as
+does any change to a value or to a snapshot's bytes. A `Refusal` is only a report, and its offsets
+aren't compared when it's read. Your own storage, and what survives a crash, are up to you.
