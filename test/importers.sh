@@ -14,6 +14,7 @@ stet add "$package" logs/diverged > /dev/null
 # Releases the program on standard input, and runs it.
 release_and_run() {
   cat > src/main.stet
+  stet accept > /dev/null
   stet release >&2
   out/main
 }
@@ -28,4 +29,40 @@ shown() {
 for n in 1 2; do
   example $n | release_and_run > printed
   shown $n | diff - printed
+done
+
+# A program that calls every generic function, with a type of its own.
+every_call() {
+  cat <<'STET'
+import bytes { Bytes }
+import json { Json }
+import logs/diverged { Patch, Replica, plan_repair }
+
+data Command { key: Text }
+
+Command is Json, Bytes
+
+fn main() {
+  var follower = Replica<Command>.new(), leader = Replica<Command>.new()
+  follower.append(1, Command { key: "lost" })
+  for key in ["compacted", "sent"] { leader.append(2, Command { key }) }
+  leader.commit(1)
+  leader.compact(1, "state")
+
+  plan = plan_repair(follower.summary, leader.summary)
+  for entry in follower.abandoned_by(plan) { Console.print(entry.value.key) }
+  message = bytes.encode(leader.patch_for(plan.fork))
+  _ = follower.apply(bytes.try_decode<Patch<Command>>(message) else return)
+
+  var restored = json.decode<Replica<Command>>(json.encode(follower))
+  _ = restored.repair_from(leader)
+  if restored.get(1) is some(entry) { Console.print(entry.value.key) }
+}
+STET
+}
+
+# A server may ask for proof that nothing it calls can panic or hang.
+for demands in '' 'must not panic\nmust terminate\n\n'; do
+  { printf "$demands"; every_call; } | release_and_run > printed
+  printf 'lost\nsent\n' | diff - printed
 done
