@@ -124,6 +124,10 @@ internal fn Plan.epoch_before_catch_up(self) -> Epoch? {
   if @snapshot is some(history) { history.last_epoch() } else { @fork.last_shared?.epoch }
 }
 
+// How many entries the follower abandons, and how many the leader sends.
+internal fn Plan.abandoned_count(self) -> Offset { @fork.end - @fork.shared }
+internal fn Plan.catch_up_count(self) -> Offset { @leader_end - @catch_up_from() }
+
 // The steps in order, without any that would do nothing. So there are none if the logs match.
 pub fn Plan.steps(self) -> List<Step> {
   claim end_after(result, @fork.end) == @leader_end

@@ -35,7 +35,7 @@ pub fn Replica.patch_for(self, fork: Fork) -> Patch<T> fails Refusal {
   plan = Plan.new(@summary, fork)
   Patch {
     snapshot: if plan.snapshot is none { none } else { @snapshot },
-    entries: @entries[plan.catch_up_from() - @summary.retained_from..],
+    entries: @entries.last_items(plan.catch_up_count()),
     plan,
   }
 }
@@ -43,8 +43,13 @@ pub fn Replica.patch_for(self, fork: Fork) -> Patch<T> fails Refusal {
 // The entries that a plan would abandon, so that they can be saved or looked at before it's
 // applied.
 pub fn Replica.abandoned_by(self, plan: Plan) -> [Entry<T>] fails Refusal {
+  claim succeeds == plan.fits(@summary)
+  claim if succeeds {
+    identical(result, @entries[plan.fork.shared - @summary.retained_from..])
+  }
+
   plan.check(@summary)
-  @entries[plan.fork.shared - @summary.retained_from..]
+  @entries.last_items(plan.abandoned_count())
 }
 
 // Carries out the whole of the patch's plan, or none of it.
@@ -72,7 +77,7 @@ pub fn Replica.apply(edit self, patch: Patch<T>) -> Repair<T> fails Refusal {
 
   abandoned = copy @abandoned_by(patch.plan)
   patch.plan.prepare(edit @summary)
-  @entries.truncate(@summary.end() - @summary.retained_from)
+  @entries.truncate(@summary.retained_count())
   if patch.snapshot is some(snapshot) { @snapshot = snapshot }
 
   record_epochs(edit @summary, patch.entries)
@@ -89,8 +94,9 @@ fn record_epochs<T: Owned + Copy>(edit summary: Summary, entries: [Entry<T>]) {
 
   claim is_extended_by(old summary, summary, entries)
 
+  // The claim proves that no append fails. A `panic` here would stop an importer's release.
   for entry in entries {
-    summary.append(entry.epoch) catch _ { panic("a patch's entries follow on from its plan") }
+    summary.append(entry.epoch) catch _ {}
   }
 }
 

@@ -1,4 +1,8 @@
 // A log that's kept in memory, together with its summary.
+//
+// An importer's release proves the guards in generic code again, without this package's claims. So
+// the code here gets its counts from Summary and Plan, and uses them in calls that can't panic. The
+// claims prove that each count is exact, and test/importers.sh tries such a release.
 
 part repair
 
@@ -73,8 +77,8 @@ pub fn Replica.compact(edit self, end: Offset, snapshot: [u8], keep: Offset = 0)
     identical(@get(offset), (old self).get(offset))
   }
 
-  first = @summary.retained_from
   @summary.compact(end, keep)
-  @entries.remove_range(0, @summary.retained_from - first)
+  kept = @summary.retained_count()
+  if @entries.size > kept { @entries.remove_range(0, @entries.size - kept) }
   @snapshot = snapshot
 }

@@ -42,6 +42,8 @@ pub fn Summary.new() -> Summary {
 // The offset that the next entry will get.
 pub fn Summary.end(self) -> Offset { @history.end() }
 
+internal fn Summary.retained_count(self) -> Offset { @end() - @retained_from }
+
 // This knows the epochs of compacted entries too.
 pub fn Summary.epoch_at(self, offset: Int) -> Epoch? { @history.epoch_at(offset) }
 
