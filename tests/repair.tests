@@ -58,3 +58,12 @@ test "the leader can append and compact while the follower searches" {
   expect follower.apply(leader.patch_for(fork)).plan.steps()
     == [:truncate(1, 2), :install_snapshot(2), :catch_up(2, 3)]
 }
+
+test "a follower that appended without being repaired isn't told that it matches" {
+  // It missed the whole of epoch 2, and then took the next entry because its offset fitted.
+  var follower = log_of("1a 1x 3c")
+  leader = log_of(each("1a 2b 3c", "1a 2b 3c 3d"))
+  expect plan_repair(follower.summary, leader.summary) fails :unrelated_logs(3)
+  expect follower.repair_from(leader) fails :unrelated_logs(3)
+  expect follower == log_of("1a 1x 3c")
+}
