@@ -51,7 +51,13 @@ pub fn plan_repair(follower: Summary, leader: Summary) -> Plan fails Refusal {
     }
   }
 
-  claim if succeeds { rules.can_be_taken(result.steps(), follower, leader) }
+  // For any logs at all, a plan can be carried out, and leaves nothing that the leader lacks.
+  claim if succeeds {
+    result.fits(follower)
+      and rules.can_be_taken(result.steps(), follower, leader)
+      and rules.cut_all_the_unshared(result.steps(), follower, leader)
+  }
+
   claim if is_one_cluster and succeeds {
     rules.cut_just_the_unshared(result.steps(), follower, leader)
       and rules.use_snapshot_just_if_needed(result.steps(), follower, leader)

@@ -124,6 +124,9 @@ pub fn Replica.repair_from(edit self, leader: Replica<T>) -> Repair<T> fails Ref
   claim if is_one_cluster { succeeds == rules.shares_all_committed(before, leader) }
   claim if fails { identical(self, before) }
 
+  // For any logs at all, it doesn't report success while their epochs differ.
+  claim if succeeds { rules.epochs_match(self, leader) }
+
   claim if is_one_cluster and succeeds { rules.logs_match(self, leader) }
   claim if is_one_cluster and succeeds { rules.keeps_what_it_can(before, self, leader) }
   claim if is_one_cluster and succeeds { rules.are_the_unshared(result.abandoned, before, leader) }

@@ -19,10 +19,14 @@ pub spec fn are_from_one_cluster<T: Owned + Copy>(a: Replica<T>, b: Replica<T>) 
     }
 }
 
-// The logs have the same epoch at every offset, and the same entry wherever both retain one.
+// The logs end at the same offset, and have the same epoch at every offset.
+pub spec fn epochs_match<T: Owned + Copy>(a: Replica<T>, b: Replica<T>) -> Bool {
+  a.summary.end() == b.summary.end() and every offset in 0..a.summary.end() { share(a, b, offset) }
+}
+
+// They also have the same entry wherever both retain one.
 pub spec fn logs_match<T: Owned + Copy>(a: Replica<T>, b: Replica<T>) -> Bool {
-  a.summary.end() == b.summary.end()
-    and (every offset in 0..a.summary.end() { share(a, b, offset) })
+  epochs_match(a, b)
     and every offset in max(a.summary.retained_from, b.summary.retained_from)..a.summary.end() {
       identical(a.get(offset), b.get(offset))
     }
@@ -74,7 +78,15 @@ pub spec fn share_up_to(follower: Summary, leader: Summary, end: Offset) -> Bool
   every offset in 0..end { agree_at(follower.history, leader.history, offset) }
 }
 
-// The steps truncate each of the follower's entries that the leader lacks, and no other.
+// The steps truncate each of the follower's entries that the leader lacks.
+pub spec fn cut_all_the_unshared(steps: [Step], follower: Summary, leader: Summary) -> Bool {
+  every offset in 0..follower.end() {
+    agree_at(follower.history, leader.history, offset)
+      or steps.any(step => step is :truncate(start, end) and start <= offset < end)
+  }
+}
+
+// They truncate those, and no other.
 pub spec fn cut_just_the_unshared(steps: [Step], follower: Summary, leader: Summary) -> Bool {
   every offset in 0..follower.end() {
     agree_at(follower.history, leader.history, offset)
