@@ -12,8 +12,8 @@
   contradicts itself, but has no checksum.
 
 ## Rules that must always hold
-They are about logs in which each epoch had one leader, so that two logs with the same epoch at the
-same offset are the same up to there.
+They are about related logs, as README.md defines them: two logs with the same epoch at the same
+offset are the same up to there.
 
 1. After a repair, the follower's log matches the leader's.
 2. No entry that the two shared is cut, unless a snapshot replaces it.
@@ -27,6 +27,12 @@ These hold for any logs:
 
 8. No message, however damaged, takes back a commit or changes a committed entry's epoch.
 9. A log, a fork, a plan or a patch whose offsets or epochs contradict each other can't be read.
+10. A call that has both logs never reports a repair that leaves their epochs different.
+
+And for the package itself:
+
+11. A program can import it and be released, whatever the type of its entries, even under
+    `must not panic`.
 
 ## Other rules
 - A commit mark never goes back. An earlier one is ignored, and one past the log's end is an error.
@@ -35,6 +41,4 @@ These hold for any logs:
 - A follower that's ahead of the leader is cut back to the leader's end, even if nothing conflicts.
 - Shared entries that a snapshot replaces aren't reported as abandoned.
 - A patch carries the whole catch-up. To send it in pieces, use a `Plan` and your own storage.
-- A follower refuses a snapshot that differs from its own log on any epoch before the fork, as
-  `:unrelated_logs`. Without a snapshot, only the last shared epoch is compared.
 - An answer to any question but the current one is ignored.

@@ -50,7 +50,7 @@ Planning or applying can fail with a `Refusal`:
 |-|-|
 | `:stale` | The follower's log or the leader changed meanwhile. Search again. |
 | `:would_discard_committed(start, end)` | The leader lacks entries that the follower has committed. Tell an operator. |
-| `:unrelated_logs(epoch)` | Two leaders have used one epoch. Tell an operator. |
+| `:unrelated_logs(epoch)` | The logs share an epoch, but not what came before it. Tell an operator. |
 
 ## With your own storage
 A `Replica` keeps its entries in memory. If yours are elsewhere, keep just a `Summary` beside them,
@@ -87,13 +87,18 @@ catch-up can stop at any entry, and the next repair starts from there. The packa
 pieces, so drop one that doesn't start at `follower.end()`, or that belongs to an earlier plan.
 
 ## What it relies on
-- **Each epoch has one leader,** which never rewrites an entry. So two logs with the same epoch at
-  the same offset are the same up to there, as in Raft. Only epochs are compared, so
-  `:unrelated_logs` catches only some breaches of this.
+- **Each epoch has one leader,** which never rewrites an entry.
+- **A follower is repaired before it takes a new leader's entries or commit mark.** It isn't enough
+  that an entry's offset is the next one, and `append` and `commit` can't check this for you.
 - **You drop messages from a deposed leader.** A log doesn't show who leads now.
 
+The first two make logs *related*: if they have the same epoch at the same offset, they're the same
+up to there, as in Raft. `:unrelated_logs` catches only some breaches of this. `repair_from` and
+`plan_repair` compare every epoch before the fork, but between two servers only the last one is
+compared, unless a snapshot is sent. Values are never compared.
+
 ## What's proved
-For logs that had one leader in each epoch, with a `Replica`:
+For related logs, with a `Replica`:
 - After a repair, the two logs end at the same offset, have the same epoch at every offset, and have
   the same entry wherever both retain one.
 - If the follower shares every entry that the leader has compacted away, it keeps its own snapshot
@@ -118,6 +123,8 @@ For such logs, in an exchange with a leader whose log doesn't change meanwhile:
   missed n of them. That doesn't count a question that you send again.
 
 For any logs and any message that can be read:
+- If `repair_from` succeeds, the two logs have the same end and epochs. A plan from `plan_repair`
+  truncates every entry whose epoch the leader doesn't have at that offset.
 - No call takes back a commit, or changes a committed entry's epoch, or its value while a `Replica`
   retains it.
 - A refusal changes nothing.

@@ -63,5 +63,5 @@ pub fn plan_repair(follower: Summary, leader: Summary) -> Plan fails Refusal {
       and rules.use_snapshot_just_if_needed(result.steps(), follower, leader)
   }
 
-  Plan.new(leader, search.find_fork(follower, leader))
+  Plan.new(leader, plan.find_checked_fork(follower, leader))
 }

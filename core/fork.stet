@@ -80,7 +80,7 @@ pub spec fn part_at(a: History, b: History, offset: Offset) -> Bool {
 }
 
 // Wherever the logs agree, they also agree on all that came before. That's Raft's Log Matching
-// Property, and it holds in any cluster that has one leader for each epoch.
+// Property. It holds if each epoch has one leader, and followers are repaired before they append.
 pub spec fn are_related(a: History, b: History) -> Bool {
   every offset in 0..a.end() {
     every earlier in 0..offset {

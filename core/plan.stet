@@ -4,6 +4,7 @@ import bytes { Bytes }
 import json { Json }
 import ./fork { Fork, agree_at, are_related, part_at, shared_epochs_begin_together }
 import ./history { Epoch, History, Offset }
+import ./search { find_fork }
 import ./summary { Summary, keeps_committed }
 
 // What the follower has to do to its storage.
@@ -28,8 +29,8 @@ Step is Shown {
 pub type Refusal =
   // The leader lacks these entries, which the follower has committed.
   | would_discard_committed(start: Offset, end: Offset)
-  // Both logs have this epoch, but they differ on what comes before it. So two leaders must have
-  // used it, and entries that look the same may not be.
+  // Both logs have this epoch, but they differ on what comes before it. So two leaders used it, or
+  // a follower appended before it was repaired, and entries that look the same may not be.
   | unrelated_logs(epoch: Epoch)
   // The follower's log or the leader changed during the repair. Search again.
   | stale
@@ -112,6 +113,28 @@ pub fn Plan.new(leader: Summary, fork: Fork) -> Plan fails Refusal {
   }
 }
 
+// The fork, for a caller that has both summaries, and so can compare all the epochs before it.
+pub fn find_checked_fork(follower: Summary, leader: Summary) -> Fork fails Refusal {
+  claim if are_related(follower.history, leader.history) { succeeds }
+  claim if succeeds { result == find_fork(follower, leader) }
+  claim if succeeds {
+    every offset in 0..result.shared { agree_at(follower.history, leader.history, offset) }
+  }
+
+  fork = find_fork(follower, leader)
+  compare_earlier_runs(fork, follower.history, leader.history)
+  fork
+}
+
+// A fork only shows the last shared run, so this compares the ones before it.
+fn compare_earlier_runs(fork: Fork, follower: History, leader: History) fails Refusal {
+  require fork.shared <= follower.end() and fork.shared <= leader.end()
+
+  if fork.last_shared is some(run) and not follower.agrees_before(leader, fork.shared) {
+    fail :unrelated_logs(run.epoch)
+  }
+}
+
 fn protect_committed(shared: Offset, committed: Offset) fails Refusal {
   if shared < committed { fail :would_discard_committed(shared, committed) }
 }
@@ -151,12 +174,7 @@ pub fn Plan.check(self, follower: Summary) fails Refusal {
   claim succeeds == @fits(follower)
 
   if not @fork.describes(follower.history) { fail :stale }
-
-  // The leader only saw the last shared run, so the earlier ones are compared here.
-  if @snapshot is some(history) and @fork.last_shared is some(run) {
-    if not follower.history.agrees_before(history, @fork.shared) { fail :unrelated_logs(run.epoch) }
-  }
-
+  if @snapshot is some(history) { compare_earlier_runs(@fork, follower.history, history) }
   protect_committed(@fork.shared, follower.committed)
 }
 

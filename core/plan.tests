@@ -1,5 +1,5 @@
 import ./samples { summary_of }
-import ./search { Search, find_fork }
+import ./search { Search }
 
 fn plan_for(follower: Summary, leader: Summary) -> Plan {
   Plan.new(leader, find_fork(follower, leader))

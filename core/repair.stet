@@ -131,5 +131,5 @@ pub fn Replica.repair_from(edit self, leader: Replica<T>) -> Repair<T> fails Ref
   claim if is_one_cluster and succeeds { rules.keeps_what_it_can(before, self, leader) }
   claim if is_one_cluster and succeeds { rules.are_the_unshared(result.abandoned, before, leader) }
 
-  @apply(leader.patch_for(find_fork(@summary, leader.summary)))
+  @apply(leader.patch_for(find_checked_fork(@summary, leader.summary)))
 }

@@ -10,9 +10,8 @@ import bytes { Bytes }
 import json { Json }
 import ./fork { Fork }
 import ./history { AppendError, Epoch, Offset }
-import ./plan { Plan, Refusal }
+import ./plan { Plan, Refusal, find_checked_fork }
 import ./rules
-import ./search { find_fork }
 import ./summary { OutOfRange, Summary, keeps_committed }
 
 pub data Entry<T: Owned + Copy> { epoch: Epoch, value: T }
