@@ -5,7 +5,9 @@ part of search
 // Runs an exchange as a follower does, and returns the number of questions. An answer that's
 // ignored changes nothing, so a network can only add the questions that are sent again.
 pub fn questions_asked(follower: Summary, leader: Summary) -> Size {
+  // The count is of the whole exchange, up to the point where the fork is found.
   claim result == Question.answer.calls.size
+  claim last Search.progress returned :found(_)
 
   // There's one question if the leader saw the follower's last epoch. Otherwise there are at most
   // two for each binary digit in the number of the follower's epochs that it missed.
