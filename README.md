@@ -137,7 +137,8 @@ for a `Replica` of Int, or of Text in proved.stet, and the code never looks insi
 **Only tested:** the offsets and epochs that a refusal names, the text that's shown for steps and
 failures, and that messages read back from JSON and bytes. A simulated cluster compares repairs with
 a plain model, on replicas and on storage of its own, while messages are lost, late and repeated,
-leaders change and catch-ups are interrupted.
+leaders change and catch-ups are interrupted. A script releases programs that import the package,
+including the two examples above.
 
 **Checked at run time:** a log, a `Fork`, a `Plan` or a `Patch` is rejected when it's read if its
 offsets or epochs contradict each other, and so is an empty run, or an `Answer` that ends outside
