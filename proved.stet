@@ -17,6 +17,10 @@ pub fn repair_at_any_fork(
   spec before = old follower
 
   claim if fails { identical(follower, before) }
+
+  // For any logs at all, it doesn't report success while their epochs differ.
+  claim if succeeds { rules.epochs_match(follower, leader) }
+
   claim if succeeds and rules.are_from_one_cluster(before, leader) {
     rules.shares_all_committed(before, leader)
       and rules.logs_match(follower, leader)
@@ -38,6 +42,12 @@ pub fn apply_late(
 
   claim if succeeds and are_related(before.history, searched.history) {
     before.end() == searched.end() and rules.share_up_to(before, searched, before.end())
+  }
+
+  // Lateness is never mistaken for unrelated logs.
+  claim if are_related(searched.history, leader.summary.history)
+      and are_related(before.history, leader.summary.history) {
+    never fails :unrelated_logs(_)
   }
 
   follower.apply(leader.patch_for(find_fork(searched, leader.summary)))
@@ -84,11 +94,13 @@ pub fn repair_own_storage(edit follower: Server, leader: Server, fork: Fork) -> 
     succeeds == rules.share_up_to(before.summary, leader.summary, before.summary.committed)
   }
 
-  // The logs match, in their values and in their epochs.
-  claim if is_one_cluster and succeeds {
-    follower.values == leader.values
+  // Any two logs match in their epochs, and those of one cluster in their values too.
+  claim if succeeds {
+    follower.summary.end() == leader.summary.end()
       and every offset in 0..follower.values.size { follower.shares(leader, offset) }
   }
+
+  claim if is_one_cluster and succeeds { follower.values == leader.values }
 
   // What was truncated is just what the leader lacked.
   claim if is_one_cluster and succeeds {
