@@ -1,9 +1,6 @@
 # Notes
 
 ## Open questions
-- **Should a repair between two servers notice unrelated logs too?** It compares only the last
-  shared epoch, so a follower with the epochs 1 1 3 is told that it matches a leader with 1 2 3.
-  Noticing that needs a digest of the earlier epochs in each `Fork`, or all of them in each `Plan`.
 - **May a log keep its epoch boundaries when its entries are compacted?** The spec doesn't say. Here
   it does, at 24 bytes for each epoch. Without them nobody can tell whether a snapshot holds a
   follower's committed entries or overwrites them, so rule 3 would be a guess. The price is that a
@@ -31,17 +28,25 @@ offset are the same up to there.
 4. A snapshot is chosen only when the follower needs an entry that the leader no longer retains.
 5. Every entry that the follower loses and the leader never had is handed back, and no other.
 6. The exchange is short, and finds exactly the shared prefix, however much either log has compacted.
-7. A late or repeated message never makes a repair cut in the wrong place.
+7. A late or repeated message never makes a repair cut in the wrong place, and is never reported as
+   unrelated logs.
 
 These hold for any logs:
 
 8. No message, however damaged, takes back a commit or changes a committed entry's epoch.
 9. A log, a fork, a plan or a patch whose offsets or epochs contradict each other can't be read.
-10. A call that has both logs never reports a repair that leaves their epochs different.
+10. A repair with undamaged messages never reports success while the follower's epochs differ from
+    those that the leader had when it planned, on one server or two.
+11. Two servers refuse every repair that `repair_from` or `plan_repair` refuses, with the same
+    refusal, and nothing changes. If the logs are unrelated and a committed entry would also be cut,
+    either refusal will do.
+12. `abandoned_by` and `check` refuse whatever `apply` and `prepare` would.
+13. The leader keeps no state for a repair. A message may grow with the number of epochs, but not
+    with the number of shared entries.
 
 And for the package itself:
 
-11. A program can import it and be released, whatever the type of its entries, even under
+14. A program can import it and be released, whatever the type of its entries, even under
     `must not panic`.
 
 ## Other rules

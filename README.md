@@ -42,9 +42,12 @@ refusal, see the program in demo/main.stet.
 
 One question is enough if the leader has any entry from the follower's last epoch. If it missed n of
 the follower's epochs, there are at most 2 log2(n) + 2. Messages may be late or repeated, and the
-leader keeps no state for them. Messages and logs can be written as JSON or bytes.
+leader keeps no state for them. Messages and logs can be written as JSON or bytes. A plan says where
+each of the leader's epochs began, up to the catch-up, so it grows with the number of epochs, but not
+with the number of entries.
 
-Planning or applying can fail with a `Refusal`:
+Planning or applying can fail with a `Refusal`, which changes nothing. `abandoned_by` refuses
+whatever `apply` would.
 
 | Refusal | What to do |
 |-|-|
@@ -93,9 +96,10 @@ pieces, so drop one that doesn't start at `follower.end()`, or that belongs to a
 - **You drop messages from a deposed leader.** A log doesn't show who leads now.
 
 The first two make logs *related*: if they have the same epoch at the same offset, they're the same
-up to there, as in Raft. `:unrelated_logs` catches only some breaches of this. `repair_from` and
-`plan_repair` compare every epoch before the fork, but between two servers only the last one is
-compared, unless a snapshot is sent. Values are never compared.
+up to there, as in Raft. Every repair compares all the epochs before the fork, even compacted ones,
+and refuses with `:unrelated_logs` if they differ. If a committed entry would be cut too, two servers
+may report that instead. Values are never compared, so a breach that leaves the epochs alike goes
+unnoticed.
 
 ## What's proved
 For related logs, with a `Replica`:
@@ -108,6 +112,7 @@ For related logs, with a `Replica`:
 - Whatever `Fork` reaches the leader, applying its patch either keeps those rules, for the leader's
   log as it was then, or is refused.
 - A late patch is refused unless the follower's log has the same end and epochs as when it searched.
+  It's never refused as `:unrelated_logs`.
 
 For such logs, with your own storage:
 - `plan_repair` is refused exactly when the leader lacks an entry that the follower has committed.
@@ -125,6 +130,10 @@ For such logs, in an exchange with a leader whose log doesn't change meanwhile:
 For any logs and any message that can be read:
 - If `repair_from` succeeds, the two logs have the same end and epochs. A plan from `plan_repair`
   truncates every entry whose epoch the leader doesn't have at that offset.
+- Whatever `Fork` reaches the leader, if its patch arrives undamaged and is applied, the follower has
+  the end and the epochs that the leader had when it planned. So does one with its own storage, once
+  `prepare` has accepted the plan and all the steps are taken.
+- `abandoned_by` and `check` refuse exactly when `apply` and `prepare` do.
 - No call takes back a commit, or changes a committed entry's epoch, or its value while a `Replica`
   retains it.
 - A refusal changes nothing.
@@ -135,7 +144,8 @@ The rules are stated in core/rules.stet, proved.stet and core/question_bound.ste
 for a `Replica` of Int, or of Text in proved.stet, and the code never looks inside a value.
 
 **Only tested:** the offsets and epochs that a refusal names, the text that's shown for steps and
-failures, and that messages read back from JSON and bytes. A simulated cluster compares repairs with
+failures, and that messages read back from JSON and bytes. That two servers refuse the same unrelated
+logs as one is tested on every pair of short logs. A simulated cluster compares repairs with
 a plain model, on replicas and on storage of its own, while messages are lost, late and repeated,
 leaders change and catch-ups are interrupted. A script releases programs that import the package,
 including the two examples above.

@@ -118,6 +118,10 @@ pub fn repair_own_storage(edit follower: Server, leader: Server, fork: Fork) -> 
 
   plan = Plan.new(leader.summary, fork)
   plan.prepare(edit follower.summary)
+  prove every offset in 0..plan.catch_up_from() {
+    follower.summary.epoch_at(offset) == leader.summary.epoch_at(offset)
+  }
+
   take_steps(plan, edit follower.summary, edit follower.values, leader)
 }
 

@@ -51,11 +51,15 @@ pub type Plan {
   pub readonly fork: Fork,
   // If the follower needs the leader's snapshot, this is the history of the entries in it.
   pub readonly snapshot: History?,
+  // Otherwise the follower keeps the entries before the fork, and this is the leader's history of
+  // those. So either way, the follower can compare every epoch that they're meant to share.
+  pub readonly kept: History,
   pub readonly leader_end: Offset,
 }
   claim @fork.committed <= @fork.shared <= @leader_end
   claim if @snapshot is some(history) { @fork.shared < history.end() <= @leader_end }
-  claim if @snapshot is some(history) { @fork.is_confirmed_by(history) }
+  claim @kept.end() == if @snapshot is none { @fork.shared } else { 0 }
+  claim @fork.is_confirmed_by(@snapshot else @kept)
 
 pub Plan is Json, Bytes
 
@@ -109,11 +113,13 @@ pub fn Plan.new(leader: Summary, fork: Fork) -> Plan fails Refusal {
   Plan {
     fork,
     snapshot: if needs_snapshot { leader.history.prefix(leader.snapshot_end) } else { none },
+    kept: if needs_snapshot { History.new() } else { leader.history.prefix(fork.shared) },
     leader_end: leader.end(),
   }
 }
 
-// The fork, for a caller that has both summaries, and so can compare all the epochs before it.
+// The fork, for a caller that has both summaries. It compares the epochs before the fork at once,
+// so that unrelated logs are reported as such, even if a committed entry would be cut too.
 pub fn find_checked_fork(follower: Summary, leader: Summary) -> Fork fails Refusal {
   claim if are_related(follower.history, leader.history) { succeeds }
   claim if succeeds { result == find_fork(follower, leader) }
@@ -142,10 +148,11 @@ fn protect_committed(shared: Offset, committed: Offset) fails Refusal {
 // The offset of the first entry that the leader has to send.
 pub fn Plan.catch_up_from(self) -> Offset { @snapshot?.end() else @fork.shared }
 
-// The epoch of the entry just before that one.
-internal fn Plan.epoch_before_catch_up(self) -> Epoch? {
-  if @snapshot is some(history) { history.last_epoch() } else { @fork.last_shared?.epoch }
-}
+// The leader's history of the entries before that one.
+fn Plan.history_before_catch_up(self) -> read History { @snapshot else @kept }
+
+// The epoch of the last of those entries.
+internal fn Plan.epoch_before_catch_up(self) -> Epoch? { @history_before_catch_up().last_epoch() }
 
 // How many entries the follower abandons, and how many the leader sends.
 internal fn Plan.abandoned_count(self) -> Offset { @fork.end - @fork.shared }
@@ -169,12 +176,12 @@ pub fn Plan.steps(self) -> List<Step> {
 }
 
 // Fails if the follower has appended since its search, or committed an entry that would be cut, or
-// if the snapshot would give another epoch to an entry before the fork.
+// if the leader has another epoch for an entry before the fork.
 pub fn Plan.check(self, follower: Summary) fails Refusal {
   claim succeeds == @fits(follower)
 
   if not @fork.describes(follower.history) { fail :stale }
-  if @snapshot is some(history) { compare_earlier_runs(@fork, follower.history, history) }
+  compare_earlier_runs(@fork, follower.history, @history_before_catch_up())
   protect_committed(@fork.shared, follower.committed)
 }
 
@@ -205,22 +212,22 @@ pub fn Plan.prepare(self, edit follower: Summary) fails Refusal {
   }
 }
 
-// The plan was made for this log, and changes nothing before its fork, nor anything committed.
+// The plan was made for this log, agrees with it before the fork, and cuts nothing committed.
 pub spec fn Plan.fits(self, follower: Summary) -> Bool {
   @fork.describes(follower.history)
     and follower.committed <= @fork.shared
-    and if @snapshot is some(history) {
-      every offset in 0..@fork.shared { follower.epoch_at(offset) == history.epoch_at(offset) }
+    and every offset in 0..@fork.shared {
+      follower.epoch_at(offset) == @history_before_catch_up().epoch_at(offset)
     }
 }
 
-// The plan asks only for what this leader has, and ends where its log does.
+// The plan has this leader's epochs, asks only for what it has, and ends where its log does.
 pub spec fn Plan.is_from(self, leader: Summary) -> Bool {
   @leader_end == leader.end()
     and leader.retained_from <= @catch_up_from()
-    and if @snapshot is some(history) {
-      history.end() == leader.snapshot_end
-        and every offset in 0..history.end() { history.epoch_at(offset) == leader.epoch_at(offset) }
+    and (@snapshot is none or @catch_up_from() == leader.snapshot_end)
+    and every offset in 0..@catch_up_from() {
+      @history_before_catch_up().epoch_at(offset) == leader.epoch_at(offset)
     }
 }
 

@@ -54,6 +54,7 @@ pub fn Replica.abandoned_by(self, plan: Plan) -> [Entry<T>] fails Refusal {
 
 // Carries out the whole of the patch's plan, or none of it.
 pub fn Replica.apply(edit self, patch: Patch<T>) -> Repair<T> fails Refusal {
+  claim succeeds == patch.plan.fits(old @summary)
   claim if fails { identical(self, old self) }
 
   claim if succeeds {

@@ -27,11 +27,14 @@ fn check_repair(take follower: Replica<Int>, leader: Replica<Int>) {
   }
 }
 
-// The follower compares a snapshot's history with its own, here for a million shared epochs.
+// The follower compares the leader's history with its own, here for a million shared epochs,
+// without a snapshot and then with one.
 fn check_long_shared_history() {
   var follower = long_log(0), leader = long_log(0)
   for n in 0..million { follower.append(Epoch(2 * million), n) }
   leader.append(Epoch(2 * million + 1), 0)
+  check_repair(follower, leader)
+
   leader.commit(leader.summary.end())
   leader.compact(leader.summary.end(), "state")
   check_repair(follower, leader)

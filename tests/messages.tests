@@ -143,6 +143,27 @@ test "a snapshot is rejected if the last shared epoch begins elsewhere in it" {
   expect json.try_decode<Plan>(text) is none
 }
 
+test "a plan without a snapshot is rejected unless it has the leader's epochs up to its fork" {
+  (good, bad) = each(
+    (`"kept":{"runs":[{"epoch":1,"start":0,"end":1}]},`, ""),
+    (`[{"epoch":1,"start":0,"end":1}]`, "[]"),
+    (`"end":1}]`, `"end":2}]`),
+    (`[{"epoch":1`, `[{"epoch":0`),
+  )
+
+  var leader = Summary.new()
+  leader.append(1, 3)
+  text = json.encode(plan_repair(old_leader().summary, leader))
+  expect json.try_decode<Plan>(text) is not none
+  expect json.try_decode<Plan>(text.replace(good, bad)) is none
+}
+
+test "a plan doesn't grow with the number of shared entries" {
+  var log = Summary.new()
+  for epoch in 1..=3 { log.append(u64(epoch), 1_000_000_000_000) }
+  expect bytes.encode(plan_repair(log, log)).size < 200
+}
+
 test "a damaged patch that can still be read doesn't rewrite a committed entry" {
   var follower = old_leader(), leader = old_leader()
   follower.commit(2)
