@@ -4,7 +4,7 @@ import ./core/fork { agree_at, are_related }
 import ./core/rules
 import ./core/search { find_fork }
 import ./core/summary { keeps_committed }
-import ./diverged { Fork, Offset, Patch, Plan, Refusal, Repair, Replica, Summary }
+import ./diverged { Fork, Offset, OutOfRange, Patch, Plan, Refusal, Repair, Replica, Summary }
 
 // Over a network, a fork can come from stale answers, from two leaders, or from an older state of
 // the follower. So this takes any fork at all, and shows that the repair is either right or
@@ -60,6 +60,16 @@ pub fn repeat_is_harmless(take follower: Replica<Text>, patch: Patch<Text>) -> B
   _ = follower.apply(patch) catch _ { return true }
   again = follower.apply(patch) catch refusal { return refusal == :stale }
   again.plan.steps().is_empty()
+}
+
+// If a leader accepts a state, and keeps none of its entries, a new follower gets that state.
+pub fn seed_follower(take leader: Replica<Text>, end: Offset, state: [u8]) -> Replica<Text> {
+  claim if succeeds { result.snapshot == state } else { fails OutOfRange }
+
+  leader.compact(end, state)
+  var follower = Replica<Text>.new()
+  _ = follower.repair_from(leader)
+  follower
 }
 
 // A server with storage of its own. That's a list of every entry's value, whose first items stand

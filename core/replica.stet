@@ -29,6 +29,9 @@ pub type Replica<T: Owned + Copy> {
   claim @entries.size == @summary.end() - @summary.retained_from
   claim every i, entry in @entries { @summary.epoch_at(@summary.retained_from + i) == entry.epoch }
 
+  // No call stores a state that stands for no entries, which a repair would never send.
+  claim every method { @summary.snapshot_end > 0 or @snapshot == old @snapshot }
+
   // No call harms a committed entry, whatever it's given. It can only be compacted away.
   claim every method { keeps_committed((old self).summary, @summary) }
   claim every method {
