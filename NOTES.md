@@ -15,8 +15,6 @@
   aren't committed.
 - **Should `prepare` count a snapshot as installed?** It does, so if the snapshot then never arrives,
   the next repair finds nothing to do. The alternative is a second call, once it's installed.
-- **May a log begin with a snapshot at offset 0?** `compact(0, state)` is accepted, but a repair never
-  sends that snapshot, so every server has to start from the same state. It could be refused instead.
 
 ## Rules that must always hold
 They are about related logs, as README.md defines them: two logs with the same epoch at the same
@@ -43,15 +41,19 @@ These hold for any logs:
 12. `abandoned_by` and `check` refuse whatever `apply` and `prepare` would.
 13. The leader keeps no state for a repair. A message may grow with the number of epochs, but not
     with the number of shared entries.
+14. No call stores a state at offset 0. Compacting there is refused, and changes nothing.
 
 And for the package itself:
 
-14. A program can import it and be released, whatever the type of its entries, even under
+15. A program can import it and be released, whatever the type of its entries, even under
     `must not panic`.
+16. Logs and summaries that an earlier version saved still open, even with a state at offset 0.
 
 ## Other rules
 - A commit mark never goes back. An earlier one is ignored, and one past the log's end is an error.
 - Only committed entries can be compacted, and a snapshot can't be older than the one before it.
+- A refused compaction names the offsets that are allowed, the lowest of which is at least 1. If
+  nothing is committed yet, its text says that instead.
 - A repair doesn't pass on the leader's commit mark, but a snapshot's entries count as committed.
 - A follower that's ahead of the leader is cut back to the leader's end, even if nothing conflicts.
 - Shared entries that a snapshot replaces aren't reported as abandoned.

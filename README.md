@@ -89,6 +89,18 @@ fn main() {
 catch-up can stop at any entry, and the next repair starts from there. The package doesn't see its
 pieces, so drop one that doesn't start at `follower.end()`, or that belongs to an earlier plan.
 
+## Seeding a cluster
+Every server starts from the same state. A repair only sends a snapshot in place of entries, so
+compacting a `Replica` or a `Summary` at offset 0 fails with `OutOfRange`.
+
+To start from a backup, commit an entry on the leader, and compact past it, keeping none:
+`leader.append(1, value)`, `leader.commit(1)`, and then `leader.compact(1, state)`. Each empty
+follower then gets that state when it's repaired. Do this before any follower has the entry, since
+one that has it needs no snapshot.
+
+A log that an earlier version saved with a state at offset 0 still opens, but that state isn't sent
+until you compact in this way.
+
 ## What it relies on
 - **Each epoch has one leader,** which never rewrites an entry.
 - **A follower is repaired before it takes a new leader's entries or commit mark.** It isn't enough
@@ -136,6 +148,8 @@ For any logs and any message that can be read:
 - `abandoned_by` and `check` refuse exactly when `apply` and `prepare` do.
 - No call takes back a commit, or changes a committed entry's epoch, or its value while a `Replica`
   retains it.
+- If a leader accepts a state by `compact`, keeping no entries, a new follower gets it by
+  `repair_from`. Compacting at offset 0 is always refused.
 - A refusal changes nothing.
 - If a patch is applied twice in a row, the second is refused or has no steps.
 - No call panics, short of running out of memory.

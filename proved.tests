@@ -9,7 +9,7 @@ fn server_of(words: Str, compacted: Offset = 0) -> Server {
   }
 
   summary.commit(compacted)
-  summary.compact(compacted)
+  if compacted > 0 { summary.compact(compacted) }
   Server { summary, values }
 }
 

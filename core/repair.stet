@@ -26,6 +26,7 @@ pub data Repair<T: Owned + Copy> { plan: Plan, abandoned: List<Entry<T>> }
 
 // The leader's reply to a follower's fork.
 pub fn Replica.patch_for(self, fork: Fork) -> Patch<T> fails Refusal {
+  claim if succeeds { result.plan.fork == fork and result.plan.is_from(@summary) }
   claim if succeeds {
     every offset in result.plan.catch_up_from()..@summary.end() {
       identical(result.entries.get(offset - result.plan.catch_up_from()), @get(offset))
@@ -55,7 +56,7 @@ pub fn Replica.abandoned_by(self, plan: Plan) -> [Entry<T>] fails Refusal {
 // Carries out the whole of the patch's plan, or none of it.
 pub fn Replica.apply(edit self, patch: Patch<T>) -> Repair<T> fails Refusal {
   claim succeeds == patch.plan.fits(old @summary)
-  claim if fails { identical(self, old self) }
+  claim if fails { identical(self, old self) } else { @summary.end() == patch.plan.leader_end }
 
   claim if succeeds {
     every offset in @summary.retained_from..@summary.end() {

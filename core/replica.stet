@@ -72,7 +72,7 @@ pub fn Replica.append(edit self, epoch: Epoch, take value: T) fails AppendError 
 pub fn Replica.commit(edit self, end: Offset) fails OutOfRange { @summary.commit(end) }
 
 // Stores a snapshot of the committed entries before `end`, and drops all but the last `keep` of
-// them.
+// them. It fails if `end` is 0.
 pub fn Replica.compact(edit self, end: Offset, snapshot: [u8], keep: Offset = 0) fails OutOfRange {
   claim if fails { identical(self, old self) } else { @snapshot == snapshot }
   claim every offset in max(end - keep, 0)..@summary.end() {

@@ -8,7 +8,7 @@ pub fn summary_of(epochs: [Epoch], committed: Offset = 0, compacted: Offset = 0)
   var log = Summary.new()
   for epoch in epochs { log.append(epoch) }
   log.commit(max(committed, compacted))
-  log.compact(compacted)
+  if compacted > 0 { log.compact(compacted) }
   log
 }
 

@@ -103,7 +103,7 @@ test "the bound holds wherever the fork is, and whatever the leader has after it
       }
 
       leader.commit(leader.end())
-      leader.compact(leader.end() / 2)
+      if leader.end() >= 2 { leader.compact(leader.end() / 2) }
 
       var search = Search.new(follower), count = 0
       while search.progress() is :ask(question) {

@@ -26,11 +26,18 @@ pub spec fn keeps_committed(before: Summary, after: Summary) -> Bool {
     and every offset in 0..before.committed { after.epoch_at(offset) == before.epoch_at(offset) }
 }
 
-// An offset wasn't between `lowest` and `highest`, which are both allowed.
+// An offset wasn't between `lowest` and `highest`, which are both allowed. Until an entry is
+// committed, no offset is allowed for a compaction, and then `lowest` is the greater.
 pub data OutOfRange { offset: Offset, lowest: Offset, highest: Offset }
 
 OutOfRange is Shown {
-  fn text(self) -> Text { "offset {@offset} isn't between {@lowest} and {@highest}" }
+  fn text(self) -> Text {
+    if @lowest > @highest {
+      return "can't compact at offset {@offset}: nothing is committed yet"
+    }
+
+    "offset {@offset} isn't between {@lowest} and {@highest}"
+  }
 }
 
 pub fn Summary.new() -> Summary {
@@ -69,15 +76,16 @@ pub fn Summary.commit(edit self, end: Offset) fails OutOfRange {
 }
 
 // Records a snapshot of the entries before `end`, and that all but the last `keep` of them are
-// gone.
+// gone. There has to be at least one, since a repair only sends a snapshot in place of entries.
 pub fn Summary.compact(edit self, end: Offset, keep: Offset = 0) fails OutOfRange {
-  claim succeeds == (old @snapshot_end <= end <= @committed)
+  claim succeeds == (end > 0 and old @snapshot_end <= end <= @committed)
   claim @history == old @history and @committed == old @committed
   claim if fails { self == old self } else { @snapshot_end == end }
   claim if succeeds { @retained_from == max(old @retained_from, end - keep) }
 
-  if not @snapshot_end <= end <= @committed {
-    fail OutOfRange { offset: end, lowest: @snapshot_end, highest: @committed }
+  lowest = max(@snapshot_end, 1)
+  if not lowest <= end <= @committed {
+    fail OutOfRange { offset: end, lowest, highest: @committed }
   }
 
   @snapshot_end = end

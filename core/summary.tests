@@ -28,3 +28,17 @@ test "compaction can keep some of the snapshot's entries, but can't bring any ba
 test "an offset that's out of range is shown in words" {
   expect "{OutOfRange { offset: 4, lowest: 2, highest: 3 }}" == "offset 4 isn't between 2 and 3"
 }
+
+test "a refused compaction never offers offset 0, and says so if there's nothing to offer" {
+  (committed, end, text) = each(
+    (0, 0, "can't compact at offset 0: nothing is committed yet"),
+    (0, 1, "can't compact at offset 1: nothing is committed yet"),
+    (2, 0, "offset 0 isn't between 1 and 2"),
+    (2, 3, "offset 3 isn't between 1 and 2"),
+  )
+
+  var log = summary_of([1, 1, 2], committed: committed)
+  var shown = ""
+  log.compact(end) catch refusal { shown = "{refusal}" }
+  expect shown == text
+}

@@ -4,7 +4,7 @@
 // overtaken, or delivered again, even after the leader has changed. It all runs once on replicas,
 // and once on storage of the servers' own, where other events can interrupt a catch-up.
 
-import diverged { Answer, Entry, Epoch, Fork, Question, Refusal, Replica, Search }
+import diverged { Answer, Entry, Epoch, Fork, OutOfRange, Question, Refusal, Replica, Search }
 import random
 import ./logs { Disk, Log, Reply, Started }
 
@@ -98,6 +98,7 @@ fn Server.check(self) {
   expect @log.entries() == @model[summary.retained_from..]
   end = summary.snapshot_end
   if end > 0 { expect @log.snapshot() == snapshot_of(@model[..end]).bytes }
+  if end == 0 { expect @log.snapshot().is_empty() }
 }
 
 fn Cluster.run(edit self, event: Event) {
@@ -124,7 +125,13 @@ fn Cluster.run(edit self, event: Event) {
     :compact(id, keep) => {
       edit server = @servers[id]
       end = server.log.summary().committed
-      server.log.compact(end, snapshot_of(server.model[..end]), keep)
+      if end == 0 {
+        before = copy server.log
+        expect server.log.compact(0, "seed", keep) fails OutOfRange { offset: 0, .. }
+        expect server.log == before
+      } else {
+        server.log.compact(end, snapshot_of(server.model[..end]), keep)
+      }
     }
     :repair(id) => @repair(id)
     :catch_up(id, count) => {

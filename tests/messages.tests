@@ -1,4 +1,5 @@
 import bytes
+import codec
 import diverged {
   Answer, Fork, Patch, Plan, Question, Refusal, Replica, Search, Summary, plan_repair,
 }
@@ -188,6 +189,13 @@ test "refusals and logs read back from both formats" {
   log = new_leader()
   expect bytes.try_decode<Replica<Text>>(bytes.encode(log)) == log
   expect bytes.try_decode<Summary>(bytes.encode(log.summary)) == log.summary
+}
+
+test "a log and a summary that an earlier version saved as bytes still open" {
+  summary = "842505b66dc690aecb0202028109f7a203241ff461bdf4010001040103"
+  log = "83b7572ea1abed{summary}426162a2029491bdf4416303416403"
+  expect bytes.try_decode<Summary>(codec.from_hex(summary) else []) == new_leader().summary
+  expect bytes.try_decode<Replica<Text>>(codec.from_hex(log) else []) == new_leader()
 }
 
 test "a log is rejected if its entries don't fit its summary" {

@@ -1,6 +1,7 @@
 // Giving a cluster a state to start from.
 
 import diverged { OutOfRange, Replica }
+import json
 import ./repair { log_of }
 
 test "a log can't be compacted at offset 0" {
@@ -23,4 +24,18 @@ test "a leader that compacts past a committed entry seeds an empty follower" {
   expect follower.repair_from(leader).plan.steps().map(step => "{step}")
     == ["install a snapshot of 0..1", "catch up on 1..2"]
   expect follower.snapshot.utf8() == "seed" and follower.entries == log_of("1b").entries
+}
+
+test "a log that was saved with a state at offset 0 still opens, and can pass that state on" {
+  var leader = json.decode<Replica<Text>>(
+    `{"summary":{"history":{"runs":[{"epoch":1,"start":0,"end":1}]},"retained_from":0,`
+      + `"snapshot_end":0,"committed":0},"snapshot":"c2VlZA==","entries":[{"epoch":1,"value":"a"}]}`
+  )
+  expect leader.snapshot.utf8() == "seed" and leader.entries == log_of("1a").entries
+
+  leader.commit(1)
+  leader.compact(1, leader.snapshot)
+  var follower = Replica<Text>.new()
+  _ = follower.repair_from(leader)
+  expect follower.snapshot.utf8() == "seed"
 }
