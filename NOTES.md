@@ -1,20 +1,7 @@
 # Notes
 
 ## Open questions
-- **May a log keep its epoch boundaries when its entries are compacted?** The spec doesn't say. Here
-  it does, at 24 bytes for each epoch. Without them nobody can tell whether a snapshot holds a
-  follower's committed entries or overwrites them, so rule 3 would be a guess. The price is that a
-  system which has already thrown its old boundaries away can't use this package on those logs.
-- **Who stops a deposed leader?** The caller. A log doesn't show who leads now, since a rightful
-  leader may not have written anything yet, so the package believes whoever it's told is the leader.
-  A deposed one can cut a newer leader's entries that the follower hasn't yet marked as committed.
-  To refuse that here, each message would have to carry its leader's epoch.
-- **Whose word is it that an entry is committed?** The follower's own commit mark.
-- **Who notices a damaged message?** The caller's transport. The package rejects one that
-  contradicts itself, but has no checksum. One wrong digit in a `Plan` can cut shared entries that
-  aren't committed.
-- **Should `prepare` count a snapshot as installed?** It does, so if the snapshot then never arrives,
-  the next repair finds nothing to do. The alternative is a second call, once it's installed.
+None.
 
 ## Rules that must always hold
 They are about related logs, as README.md defines them: two logs with the same epoch at the same

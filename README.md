@@ -43,8 +43,8 @@ refusal, see the program in demo/main.stet.
 One question is enough if the leader has any entry from the follower's last epoch. If it missed n of
 the follower's epochs, there are at most 2 log2(n) + 2. Messages may be late or repeated, and the
 leader keeps no state for them. Messages and logs can be written as JSON or bytes. A plan says where
-each of the leader's epochs began, up to the catch-up, so it grows with the number of epochs, but not
-with the number of entries.
+each of the leader's epochs began, up to the catch-up, so it grows with the number of epochs, but
+not with the number of entries.
 
 Planning or applying can fail with a `Refusal`, which changes nothing. `abandoned_by` refuses
 whatever `apply` would.
@@ -58,7 +58,8 @@ whatever `apply` would.
 ## With your own storage
 A `Replica` keeps its entries in memory. If yours are elsewhere, keep just a `Summary` beside them,
 and tell it of each append, commit and compaction. It remembers where every epoch began, even after
-compaction, so save it with your snapshot.
+compaction, so save it with your snapshot. That takes 24 bytes of memory for each epoch. A log whose
+old epoch boundaries have been thrown away can't use this package.
 
 ```stet
 import logs/diverged { Summary, plan_repair }
@@ -74,7 +75,10 @@ fn main() {
   // Between two servers, run a Search, and have the leader call Plan.new(leader, fork).
   plan = plan_repair(follower, leader)
 
-  // This checks the plan, and records its truncation and snapshot. Do it before you touch your
+  // This changes nothing. If it passes, fetch the plan's snapshot before you go on.
+  plan.check(follower)
+
+  // This checks again, and records the plan's truncation and snapshot. Do it before you touch your
   // storage, and then append the catch-up's entries as they arrive from the same leader.
   plan.prepare(edit follower)
   for step in plan.steps() { Console.print("{step}") }
@@ -85,8 +89,13 @@ fn main() {
     install a snapshot of 0..8000
     catch up on 8000..10000
 
-`prepare` counts a snapshot as installed, so have the snapshot in hand before you call it. A
-catch-up can stop at any entry, and the next repair starts from there. The package doesn't see its
+`prepare` counts a snapshot as installed. If the snapshot then never arrives, no later repair asks
+for it. So the safe order is:
+1. `check` the plan. That refuses whatever `prepare` would.
+2. Fetch the snapshot, if the plan has one. If the leader has replaced it meanwhile, search again.
+3. `prepare`, and then take the steps.
+
+A catch-up can stop at any entry, and the next repair starts from there. The package doesn't see its
 pieces, so drop one that doesn't start at `follower.end()`, or that belongs to an earlier plan.
 
 ## Seeding a cluster
@@ -105,13 +114,18 @@ until you compact in this way.
 - **Each epoch has one leader,** which never rewrites an entry.
 - **A follower is repaired before it takes a new leader's entries or commit mark.** It isn't enough
   that an entry's offset is the next one, and `append` and `commit` can't check this for you.
-- **You drop messages from a deposed leader.** A log doesn't show who leads now.
+- **You drop messages from a deposed leader.** A log doesn't show who leads now, so a deposed leader
+  could cut a newer one's entries that the follower hasn't yet marked as committed.
+- **"Committed" means the follower's own commit mark.** An entry that the cluster has committed is
+  only protected once the follower has called `commit` for it.
+- **Your transport notices damaged messages.** They have no checksum, and a damaged `Plan` can cut
+  shared entries that aren't committed.
 
 The first two make logs *related*: if they have the same epoch at the same offset, they're the same
 up to there, as in Raft. Every repair compares all the epochs before the fork, even compacted ones,
-and refuses with `:unrelated_logs` if they differ. If a committed entry would be cut too, two servers
-may report that instead. Values are never compared, so a breach that leaves the epochs alike goes
-unnoticed.
+and refuses with `:unrelated_logs` if they differ. If a committed entry would be cut too, two
+servers may report that instead. Values are never compared, so a breach that leaves the epochs alike
+goes unnoticed.
 
 ## What's proved
 For related logs, with a `Replica`:
