@@ -1,7 +1,9 @@
 # Notes
 
 ## Open questions
-None.
+- **Should a leader that was saved with a state at offset 0 refuse to repair anyone?** It doesn't,
+  since related logs have to be repaired as before. So its followers don't get that state until it's
+  compacted as README.md says.
 
 ## Rules that must always hold
 They are about related logs, as README.md defines them: two logs with the same epoch at the same

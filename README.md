@@ -156,9 +156,9 @@ For such logs, in an exchange with a leader whose log doesn't change meanwhile:
 For any logs and any message that can be read:
 - If `repair_from` succeeds, the two logs have the same end and epochs. A plan from `plan_repair`
   truncates every entry whose epoch the leader doesn't have at that offset.
-- Whatever `Fork` reaches the leader, if its patch arrives undamaged and is applied, the follower has
-  the end and the epochs that the leader had when it planned. So does one with its own storage, once
-  `prepare` has accepted the plan and all the steps are taken.
+- Whatever `Fork` reaches the leader, if its patch arrives undamaged and is applied, the follower
+  has the end and the epochs that the leader had when it planned. So does one whose own storage is a
+  list, once `prepare` has accepted the plan and all the steps are taken.
 - `abandoned_by` and `check` refuse exactly when `apply` and `prepare` do.
 - No call takes back a commit, or changes a committed entry's epoch, or its value while a `Replica`
   retains it.
@@ -172,15 +172,15 @@ The rules are stated in core/rules.stet, proved.stet and core/question_bound.ste
 for a `Replica` of Int, or of Text in proved.stet, and the code never looks inside a value.
 
 **Only tested:** the offsets and epochs that a refusal names, the text that's shown for steps and
-failures, and that messages read back from JSON and bytes. That two servers refuse the same unrelated
-logs as one is tested on every pair of short logs. A simulated cluster compares repairs with
-a plain model, on replicas and on storage of its own, while messages are lost, late and repeated,
-leaders change and catch-ups are interrupted. A script releases programs that import the package,
-including the two examples above.
+failures, and that messages read back from JSON and bytes. That two servers refuse the same
+unrelated logs as one is tested on every pair of short logs. A simulated cluster compares repairs
+with a plain model, on replicas and on storage of its own, while messages are lost, late and
+repeated, leaders change and catch-ups are interrupted. A script releases programs that import the
+package, including the two examples above.
 
 **Checked at run time:** a log, a `Fork`, a `Plan` or a `Patch` is rejected when it's read if its
 offsets or epochs contradict each other, and so is an empty run, or an `Answer` that ends outside
-its run. The follower refuses a snapshot whose epochs differ from its own before the fork. Passing a
+its run. The follower refuses a plan whose epochs differ from its own before the fork. Passing a
 negative number as an `Offset` panics in the caller.
 
 **Not checked:** messages have no checksum, so damage that leaves one consistent goes unnoticed, as

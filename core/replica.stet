@@ -74,6 +74,7 @@ pub fn Replica.commit(edit self, end: Offset) fails OutOfRange { @summary.commit
 // Stores a snapshot of the committed entries before `end`, and drops all but the last `keep` of
 // them. It fails if `end` is 0.
 pub fn Replica.compact(edit self, end: Offset, snapshot: [u8], keep: Offset = 0) fails OutOfRange {
+  claim succeeds == (end > 0 and old @summary.snapshot_end <= end <= @summary.committed)
   claim if fails { identical(self, old self) } else { @snapshot == snapshot }
   claim every offset in max(end - keep, 0)..@summary.end() {
     identical(@get(offset), (old self).get(offset))

@@ -1,7 +1,7 @@
 // Repairs in which each message is written out and read back.
 
 import bytes { Bytes }
-import diverged { Epoch, Fork, Offset, Patch, Plan, Refusal, Replica, Search, Summary, plan_repair }
+import diverged { Fork, Offset, Patch, Plan, Refusal, Replica, Search, Summary, plan_repair }
 import json { Json }
 import ./repair { log_of }
 
