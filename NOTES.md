@@ -1,9 +1,7 @@
 # Notes
 
 ## Open questions
-- **Should a leader that was saved with a state at offset 0 refuse to repair anyone?** It doesn't,
-  since related logs have to be repaired as before. So its followers don't get that state until it's
-  compacted as README.md says.
+None.
 
 ## Rules that must always hold
 They are about related logs, as README.md defines them: two logs with the same epoch at the same
@@ -20,8 +18,9 @@ offset are the same up to there.
 
 These hold for any logs:
 
-8. No message, however damaged, takes back a commit or changes a committed entry's epoch.
-9. A log, a fork, a plan or a patch whose offsets or epochs contradict each other can't be read.
+8. No message, however damaged, takes back a commit or changes a committed entry.
+9. A log, a fork, a plan, a patch, a request, a piece or a transfer whose offsets, sizes or epochs
+   contradict each other can't be read.
 10. A repair with undamaged messages never reports success while the follower's epochs differ from
     those that the leader had when it planned, on one server or two.
 11. Two servers refuse every repair that `repair_from` or `plan_repair` refuses, with the same
@@ -29,7 +28,7 @@ These hold for any logs:
     either refusal will do.
 12. `abandoned_by` and `check` refuse whatever `apply` and `prepare` would.
 13. The leader keeps no state for a repair. A message may grow with the number of epochs, but not
-    with the number of shared entries.
+    with the number of shared entries. A request or a piece grows with neither.
 14. No call stores a state at offset 0. Compacting there is refused, and changes nothing.
 
 And for the package itself:
@@ -37,6 +36,17 @@ And for the package itself:
 15. A program can import it and be released, whatever the type of its entries, even under
     `must not panic`.
 16. Logs and summaries that an earlier version saved still open, even with a state at offset 0.
+
+And for a transfer, between related logs:
+
+17. Wherever it stops, whatever was lost, late or repeated, the follower has its old log or a prefix
+    of the one that the leader planned from, and all of that one once it's finished.
+18. A follower never installs part of a snapshot, or a mix of two.
+19. The follower's log is untouched until the whole snapshot has come, or, if there's none, the first
+    entries. The abandoned entries are handed back then, once.
+20. Appends, commits and compactions on the leader don't disturb it while the leader has what's still
+    needed, and nor do the follower's commits and compactions of what it keeps.
+21. Its whole time is linear in the data and the plan.
 
 ## Other rules
 - A commit mark never goes back. An earlier one is ignored, and one past the log's end is an error.
@@ -46,5 +56,11 @@ And for the package itself:
 - A repair doesn't pass on the leader's commit mark, but a snapshot's entries count as committed.
 - A follower that's ahead of the leader is cut back to the leader's end, even if nothing conflicts.
 - Shared entries that a snapshot replaces aren't reported as abandoned.
-- A patch carries the whole catch-up. To send it in pieces, use a `Plan` and your own storage.
 - An answer to any question but the current one is ignored.
+- A leader refuses a request as soon as it lacks the plan's last entry, even if it has the next piece.
+- A snapshot that's replaced at the same offset before its first piece is sent, or by the same bytes,
+  doesn't make a transfer stale.
+- A piece that starts in the right place is taken whichever request it answers, even one with other
+  limits. If it runs past the plan's end, it's refused as stale.
+- A piece that doesn't start in the right place is ignored even if the transfer is stale or finished.
+- A refused piece leaves the transfer as it was, so the right piece can still follow it.
