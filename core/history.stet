@@ -85,6 +85,29 @@ pub fn History.append(edit self, epoch: Epoch, count: Offset) fails AppendError 
   }
 }
 
+// Appends entries, given their history as a log of their own.
+internal fn History.extend(edit self, entries: History) {
+  spec start = (old self).end()
+
+  proved require entries.can_follow(self)
+  claim @end() == start + entries.end()
+  claim every offset in 0..@end() {
+    @epoch_at(offset)
+      == if offset < start { (old self).epoch_at(offset) } else { entries.epoch_at(offset - start) }
+  }
+
+  // The claims prove that no append fails. A `panic` here would stop an importer's release.
+  for run in entries.runs {
+    @append(run.epoch, run.end - run.start) catch _ {}
+  }
+}
+
+// These entries can be appended to `earlier`, since no epoch would go back, nor offset overflow.
+internal spec fn History.can_follow(self, earlier: History) -> Bool {
+  earlier.end() + @end() <= Int.max_value()
+    and if @epoch_at(0) is some(first) and earlier.last_epoch() is some(last) { last <= first }
+}
+
 // The history of the entries before `end`.
 internal fn History.prefix(self, end: Offset) -> History {
   require end <= @end()
@@ -94,6 +117,24 @@ internal fn History.prefix(self, end: Offset) -> History {
   if end == 0 { return History.new() }
   last = @runs.partition_point(run => run.end < end)
   History { runs: @runs[..last] + [Run { ..@runs[last], end }] }
+}
+
+// The history that the entries in start..end would have as a log of their own.
+internal fn History.slice(self, start: Offset, end: Offset) -> History {
+  require start <= end <= @end()
+  claim result.end() == end - start
+  claim every offset in 0..result.end() { result.epoch_at(offset) == @epoch_at(start + offset) }
+
+  if start == end { return History.new() }
+  first = @runs.partition_point(run => run.end <= start)
+  last = @runs.partition_point(run => run.end < end)
+  History {
+    runs: @runs[first..last + 1].map(run => Run {
+      epoch: run.epoch,
+      start: max(run.start, start) - start,
+      end: min(run.end, end) - start,
+    }),
+  }
 }
 
 // Whether the two logs have the same epoch at each offset before `end`.

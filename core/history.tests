@@ -21,6 +21,26 @@ test "a history reads like the list of its entries' epochs" (drawn: List<FewEpoc
   for end in 0..=epochs.size { expect history.prefix(end) == history_of(epochs[..end]) }
 }
 
+test "a slice of a history is the history of those entries" {
+  for epochs in all_logs(5, 4) {
+    for end in 0..=epochs.size {
+      for start in 0..=end {
+        expect history_of(epochs).slice(start, end) == history_of(epochs[start..end])
+      }
+    }
+  }
+}
+
+test "a history that's cut in two can be joined again" {
+  for epochs in all_logs(5, 4) {
+    for at in 0..=epochs.size {
+      var history = history_of(epochs[..at])
+      history.extend(history_of(epochs[at..]))
+      expect history == history_of(epochs)
+    }
+  }
+}
+
 test "an epoch can't go back" {
   var history = history_of([3])
   expect history.append(2, 1) fails :epoch_went_back(2, 3)

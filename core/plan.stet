@@ -54,12 +54,21 @@ pub type Plan {
   // Otherwise the follower keeps the entries before the fork, and this is the leader's history of
   // those. So either way, the follower can compare every epoch that they're meant to share.
   pub readonly kept: History,
+  // The history of the entries that the leader has to send, counted from the first of them.
+  pub readonly catch_up: History,
   pub readonly leader_end: Offset,
 }
   claim @fork.committed <= @fork.shared <= @leader_end
   claim if @snapshot is some(history) { @fork.shared < history.end() <= @leader_end }
   claim @kept.end() == if @snapshot is none { @fork.shared } else { 0 }
   claim @fork.is_confirmed_by(@snapshot else @kept)
+  claim @catch_up.end() == @leader_end - (@snapshot else @kept).end()
+  // No epoch goes back, and the catch-up doesn't begin with an entry that the leader lacks.
+  claim if @catch_up.epoch_at(0) is some(first)
+      and (@snapshot else @kept).last_epoch() is some(last) {
+        last <= first
+      }
+  claim if @snapshot is none and @catch_up.epoch_at(0) is some(first) { @fork.next_epoch != first }
 
 pub Plan is Json, Bytes
 
@@ -110,10 +119,12 @@ pub fn Plan.new(leader: Summary, fork: Fork) -> Plan fails Refusal {
 
   protect_committed(fork.shared, fork.committed)
   needs_snapshot = fork.shared < leader.retained_from
+  from = if needs_snapshot { leader.snapshot_end } else { fork.shared }
   Plan {
     fork,
-    snapshot: if needs_snapshot { leader.history.prefix(leader.snapshot_end) } else { none },
-    kept: if needs_snapshot { History.new() } else { leader.history.prefix(fork.shared) },
+    snapshot: if needs_snapshot { leader.history.prefix(from) } else { none },
+    kept: if needs_snapshot { History.new() } else { leader.history.prefix(from) },
+    catch_up: leader.history.slice(from, leader.end()),
     leader_end: leader.end(),
   }
 }
@@ -151,8 +162,15 @@ pub fn Plan.catch_up_from(self) -> Offset { @snapshot?.end() else @fork.shared }
 // The leader's history of the entries before that one.
 fn Plan.history_before_catch_up(self) -> read History { @snapshot else @kept }
 
-// The epoch of the last of those entries.
-internal fn Plan.epoch_before_catch_up(self) -> Epoch? { @history_before_catch_up().last_epoch() }
+// The epoch of an entry in the leader's log, as it was when the plan was made.
+internal fn Plan.epoch_at(self, offset: Int) -> Epoch? {
+  from = @catch_up_from()
+  if offset < from {
+    @history_before_catch_up().epoch_at(offset)
+  } else {
+    @catch_up.epoch_at(offset - from)
+  }
+}
 
 // How many entries the follower abandons, and how many the leader sends.
 internal fn Plan.abandoned_count(self) -> Offset { @fork.end - @fork.shared }
@@ -226,9 +244,7 @@ pub spec fn Plan.is_from(self, leader: Summary) -> Bool {
   @leader_end == leader.end()
     and leader.retained_from <= @catch_up_from()
     and (@snapshot is none or @catch_up_from() == leader.snapshot_end)
-    and every offset in 0..@catch_up_from() {
-      @history_before_catch_up().epoch_at(offset) == leader.epoch_at(offset)
-    }
+    and every offset in 0..@leader_end { @epoch_at(offset) == leader.epoch_at(offset) }
 }
 
 // Where a log ends after these steps, or none if one of them doesn't follow on from the last.

@@ -93,6 +93,12 @@ test "after the plan is prepared, appends bring the summary level with the leade
   expect follower.history == leader.history
 }
 
+test "a plan has the epoch of each of the leader's entries" {
+  leader = summary_of([1, 1, 1, 3, 5], compacted: each(0..=5))
+  plan = plan_for(summary_of([1, 1, 2]), leader)
+  for offset in -1..=5 { expect plan.epoch_at(offset) == leader.epoch_at(offset) }
+}
+
 test "a refusal is shown in words" {
   expect "{Refusal.stale}" == "a log has changed since the search began"
   expect "{Refusal.unrelated_logs(2)}" == "the logs disagree on what comes before epoch 2"

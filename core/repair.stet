@@ -10,13 +10,9 @@ pub type Patch<T: Owned + Copy> {
 }
   claim (@snapshot is none) == (@plan.snapshot is none)
   claim @entries.size == @plan.leader_end - @plan.catch_up_from()
-  // No epoch goes back. This is written out, since a reader can't test a generic spec function.
-  claim every i in 1..@entries.size { @entries[i - 1].epoch <= @entries[i].epoch }
-  claim if @entries.size > 0 and @plan.epoch_before_catch_up() is some(epoch) {
-    epoch <= @entries[0].epoch
+  claim every run in @plan.catch_up.runs {
+    every i in run.start..run.end { @entries.get(i)?.epoch == run.epoch }
   }
-  // The catch-up doesn't begin with an entry that the fork says the leader lacks.
-  claim if @entries.size > 0 and @snapshot is none { @plan.fork.next_epoch != @entries[0].epoch }
 
 pub Patch<T: Json> is Json
 pub Patch<T: Bytes<For>> is Bytes
@@ -82,39 +78,9 @@ pub fn Replica.apply(edit self, patch: Patch<T>) -> Repair<T> fails Refusal {
   @entries.truncate(@summary.retained_count())
   if patch.snapshot is some(snapshot) { @snapshot = snapshot }
 
-  record_epochs(edit @summary, patch.entries)
+  @summary.extend(patch.plan.catch_up)
   @entries.extend(patch.entries)
   Repair { plan: patch.plan, abandoned }
-}
-
-fn record_epochs<T: Owned + Copy>(edit summary: Summary, entries: [Entry<T>]) {
-  proved require summary.end() + entries.size <= Int.max_value()
-  proved require every i in 1..entries.size { entries[i - 1].epoch <= entries[i].epoch }
-  proved require if entries.size > 0 and summary.history.last_epoch() is some(epoch) {
-    epoch <= entries[0].epoch
-  }
-
-  claim is_extended_by(old summary, summary, entries)
-
-  // The claim proves that no append fails. A `panic` here would stop an importer's release.
-  for entry in entries {
-    summary.append(entry.epoch) catch _ {}
-  }
-}
-
-spec fn is_extended_by<T: Owned + Copy>(
-  before: Summary,
-  after: Summary,
-  entries: [Entry<T>],
-) -> Bool {
-  after.retained_from == before.retained_from
-    and after.snapshot_end == before.snapshot_end
-    and after.committed == before.committed
-    and after.end() == before.end() + entries.size
-    and (every offset in 0..before.end() { after.epoch_at(offset) == before.epoch_at(offset) })
-    and every offset in before.end()..after.end() {
-      after.epoch_at(offset) == entries[offset - before.end()].epoch
-    }
 }
 
 // The whole repair in one call, for a caller that has both logs.

@@ -92,6 +92,21 @@ pub fn Summary.compact(edit self, end: Offset, keep: Offset = 0) fails OutOfRang
   @retained_from = max(@retained_from, end - keep)
 }
 
+// Records new entries, given their history as a log of their own.
+internal fn Summary.extend(edit self, entries: History) {
+  spec start = (old self).end()
+
+  proved require entries.can_follow(@history)
+  claim self == Summary { ..old self, history: @history }
+  claim @end() == start + entries.end()
+  claim every offset in 0..@end() {
+    @epoch_at(offset)
+      == if offset < start { (old self).epoch_at(offset) } else { entries.epoch_at(offset - start) }
+  }
+
+  @history.extend(entries)
+}
+
 // Drops the entries from `end` on.
 internal fn Summary.truncate(edit self, end: Offset) {
   require @committed <= end <= @end()

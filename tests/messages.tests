@@ -159,6 +159,23 @@ test "a plan without a snapshot is rejected unless it has the leader's epochs up
   expect json.try_decode<Plan>(text.replace(good, bad)) is none
 }
 
+test "a plan is rejected unless its catch-up leads on from its fork to the leader's end" {
+  (good, bad) = each(
+    (`"catch_up":{"runs":[{"epoch":3,"start":0,"end":2}]},`, ""),
+    (`"end":2}]},"leader_end"`, `"end":1}]},"leader_end"`),
+    // The last shared entry is of epoch 1, and the follower's next is of epoch 2.
+    (`"epoch":3`, `"epoch":0`),
+    (`"epoch":3`, `"epoch":2`),
+  )
+
+  var leader = Summary.new()
+  leader.append(1)
+  leader.append(3, 2)
+  text = json.encode(plan_repair(old_leader().summary, leader))
+  expect json.try_decode<Plan>(text) is not none
+  expect json.try_decode<Plan>(text.replace(good, bad)) is none
+}
+
 test "a plan doesn't grow with the number of shared entries" {
   var log = Summary.new()
   for epoch in 1..=3 { log.append(u64(epoch), 1_000_000_000_000) }
