@@ -10,6 +10,7 @@ import ./core/fork
 import ./core/history
 import ./core/plan
 import ./core/replica
+import ./core/request
 import ./core/rules
 import ./core/search
 import ./core/summary
@@ -37,6 +38,13 @@ pub type Replica<T> = replica.Replica<T>
 pub type Entry<T> = replica.Entry<T>
 pub type Patch<T> = replica.Patch<T>
 pub type Repair<T> = replica.Repair<T>
+
+pub type Limit = request.Limit
+pub type Request = request.Request
+pub type SnapshotId = request.SnapshotId
+pub type BarePiece = request.BarePiece
+pub type SnapshotPart = request.SnapshotPart
+pub type EntriesPart = request.EntriesPart
 
 // Runs the exchange and makes the plan, for a caller that has both summaries.
 pub fn plan_repair(follower: Summary, leader: Summary) -> Plan fails Refusal {
