@@ -6,6 +6,7 @@ pub module
 // Most arguments come from another server, which mustn't be able to crash this one.
 must not panic
 
+import ./core/bare_transfer
 import ./core/fork
 import ./core/history
 import ./core/plan
@@ -42,6 +43,8 @@ pub type Repair<T> = replica.Repair<T>
 pub type Limit = request.Limit
 pub type Request = request.Request
 pub type SnapshotId = request.SnapshotId
+pub type BareTransfer = bare_transfer.BareTransfer
+pub type Action = bare_transfer.Action
 pub type BarePiece = request.BarePiece
 pub type SnapshotPart = request.SnapshotPart
 pub type EntriesPart = request.EntriesPart

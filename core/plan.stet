@@ -172,6 +172,25 @@ internal fn Plan.epoch_at(self, offset: Int) -> Epoch? {
   }
 }
 
+// Whether the catch-up has entries with this history, from `start` on.
+internal fn Plan.has_entries(self, start: Offset, entries: History) -> Bool {
+  require @catch_up_from() <= start
+
+  count = entries.end()
+  skipped = start - @catch_up_from()
+  count <= @leader_end - start
+    and @catch_up.slice(skipped, skipped + count).agrees_before(entries, count)
+}
+
+// Whether a log that has reached the catch-up has only the leader's epochs.
+internal fn Plan.begins_with(self, log: History) -> Bool {
+  require @catch_up_from() <= log.end()
+
+  from = @catch_up_from()
+  log.agrees_before(@history_before_catch_up(), from)
+    and @has_entries(from, log.slice(from, log.end()))
+}
+
 // How many entries the follower abandons, and how many the leader sends.
 internal fn Plan.abandoned_count(self) -> Offset { @fork.end - @fork.shared }
 internal fn Plan.catch_up_count(self) -> Offset { @leader_end - @catch_up_from() }
@@ -200,6 +219,12 @@ pub fn Plan.check(self, follower: Summary) fails Refusal {
 
   if not @fork.describes(follower.history) { fail :stale }
   compare_earlier_runs(@fork, follower.history, @history_before_catch_up())
+  protect_committed(@fork.shared, follower.committed)
+}
+
+// The part of `check` that doesn't go through the epochs, and so can be repeated for every piece.
+internal fn Plan.check_fork(self, follower: Summary) fails Refusal {
+  if not @fork.describes(follower.history) { fail :stale }
   protect_committed(@fork.shared, follower.committed)
 }
 
