@@ -42,10 +42,13 @@ pub type Repair<T> = replica.Repair<T>
 
 pub type Limit = request.Limit
 pub type Request = request.Request
-pub type SnapshotId = request.SnapshotId
+pub type Transfer = replica.Transfer
+pub type Piece<T> = replica.Piece<T>
+
 pub type BareTransfer = bare_transfer.BareTransfer
 pub type Action = bare_transfer.Action
 pub type BarePiece = request.BarePiece
+pub type SnapshotId = request.SnapshotId
 pub type SnapshotPart = request.SnapshotPart
 pub type EntriesPart = request.EntriesPart
 

@@ -77,10 +77,20 @@ pub fn BareTransfer.request(self, max_entries: Limit, max_bytes: Limit) -> Reque
   }
 }
 
+// How many bytes of a snapshot are waiting for the rest.
+internal fn BareTransfer.stored_count(self) -> Offset {
+  if @position is :snapshot(_, some(earlier)) { earlier.count } else { 0 }
+}
+
+// Whether the plan's truncation and its snapshot have been carried out.
+internal fn BareTransfer.has_cut(self) -> Bool {
+  @position is :entries(start) and (start > @plan.fork.shared or @is_finished())
+}
+
 // Whether a piece starts where the follower has got to.
 internal fn BareTransfer.awaits(self, piece: BarePiece) -> Bool {
   match piece {
-    :snapshot(part) => @position is :snapshot(_, arrived) and part.start == (arrived?.count else 0)
+    :snapshot(part) => @position is :snapshot(_, _) and part.start == @stored_count()
     :entries(part) => @position == :entries(part.start) and not @is_finished()
   }
 }
@@ -106,12 +116,12 @@ fn BareTransfer.receive_bytes(edit self, part: SnapshotPart, edit follower: Summ
   if @position is :snapshot(_, some(earlier)) and earlier.id != part.id { fail :stale }
 
   var actions: List<Action> = [:store_bytes(part.start, part.end)]
-  if part.end < part.id.size {
-    @plan.check_fork(follower)
-    @position = :snapshot(part.snapshot_end, Arrived { id: part.id, count: part.end })
-  } else {
+  if part.is_last() {
     actions.append(cut(@plan, edit follower))
     @position = :entries(part.snapshot_end)
+  } else {
+    @plan.check_fork(follower)
+    @position = :snapshot(part.snapshot_end, Arrived { id: part.id, count: part.end })
   }
 
   actions
@@ -127,7 +137,7 @@ fn BareTransfer.receive_entries(
   if not @plan.has_entries(part.start, part.epochs) { fail :stale }
 
   var actions = List<Action>()
-  if @plan.snapshot is none and part.start == @plan.fork.shared {
+  if not @has_cut() {
     actions = cut(@plan, edit follower)
   } else {
     // A related log that has this entry has all those before it. Comparing every epoch each time

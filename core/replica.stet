@@ -4,13 +4,16 @@
 // the code here gets its counts from Summary and Plan, and uses them in calls that can't panic. The
 // claims prove that each count is exact, and test/importers.sh tries such a release.
 
-part repair
+part repair, transfer
 
 import bytes { Bytes }
 import json { Json }
+import sha256 { Sha256 }
+import ./bare_transfer { BareTransfer }
 import ./fork { Fork }
 import ./history { AppendError, Epoch, Offset }
 import ./plan { Plan, Refusal, find_checked_fork }
+import ./request { BarePiece, Limit, Request, SnapshotId }
 import ./rules
 import ./summary { OutOfRange, Summary, keeps_committed }
 

@@ -31,6 +31,8 @@ pub data SnapshotPart {
   end: Offset,
 } where snapshot_end > 0 and start <= end <= id.size and (start < end or id.size == 0)
 
+internal fn SnapshotPart.is_last(self) -> Bool { @end == @id.size }
+
 // The entries in start..end. `epochs` is their history, counted from the first of them.
 pub data EntriesPart { start: Offset, end: Offset, epochs: History }
   where start < end and epochs.end() == end - start
@@ -39,6 +41,14 @@ pub data EntriesPart { start: Offset, end: Offset, epochs: History }
 pub type BarePiece = snapshot(SnapshotPart) | entries(EntriesPart)
 
 pub BarePiece is Json, Bytes
+
+// The start and the end of the piece's bytes in their snapshot, or of its entries in their log.
+pub fn BarePiece.range(self) -> (Offset, Offset) {
+  match self {
+    :snapshot(part) => (part.start, part.end)
+    :entries(part) => (part.start, part.end)
+  }
+}
 
 pub type Request {
   internal position: Position,

@@ -7,38 +7,31 @@ fn request_at(take position: Position, limit: Limit) -> Request {
   Request { position, limit, plan_end: 5, last_epoch: 3 }
 }
 
-fn range_of(piece: BarePiece) -> (Int, Int) {
-  match piece {
-    :snapshot(part) => (part.start, part.end)
-    :entries(part) => (part.start, part.end)
-  }
-}
-
 fn after_bytes(count: Offset) -> Position { :snapshot(3, Arrived { id: ten_bytes, count }) }
 
 test "a piece has as many entries as its limit allows, and none from past the plan's end" {
   leader = summary_of([1, 2, 2, 3, 3, 3, 4])
   expect request_at(:entries(2), 2).answer(leader, ten_bytes)
     == :entries(EntriesPart { start: 2, end: 4, epochs: summary_of([2, 3]).history })
-  expect range_of(request_at(:entries(4), 2).answer(leader, ten_bytes)) == (4, 5)
-  expect range_of(request_at(:entries(1), Int.max_value()).answer(leader, ten_bytes)) == (1, 5)
+  expect request_at(:entries(4), 2).answer(leader, ten_bytes).range() == (4, 5)
+  expect request_at(:entries(1), Int.max_value()).answer(leader, ten_bytes).range() == (1, 5)
 }
 
 test "a piece has as many bytes as its limit allows" {
   leader = summary_of([1, 2, 2, 3, 3], compacted: 3)
   expect request_at(:snapshot(3, none), 4).answer(leader, ten_bytes)
     == :snapshot(SnapshotPart { snapshot_end: 3, last_epoch: 2, id: ten_bytes, start: 0, end: 4 })
-  expect range_of(request_at(after_bytes(8), 4).answer(leader, ten_bytes)) == (8, 10)
-  expect range_of(request_at(after_bytes(1), Int.max_value()).answer(leader, ten_bytes)) == (1, 10)
+  expect request_at(after_bytes(8), 4).answer(leader, ten_bytes).range() == (8, 10)
+  expect request_at(after_bytes(1), Int.max_value()).answer(leader, ten_bytes).range() == (1, 10)
 
   empty = SnapshotId { size: 0, tag: [] }
-  expect range_of(request_at(:snapshot(3, none), 4).answer(leader, empty)) == (0, 0)
+  expect request_at(:snapshot(3, none), 4).answer(leader, empty).range() == (0, 0)
 }
 
 test "a request is stale once the leader has compacted the entries that it needs" {
   var leader = summary_of([1, 2, 2, 3, 3], committed: 5)
   leader.compact(5, keep: 3)
-  expect range_of(request_at(:entries(2), 1).answer(leader, ten_bytes)) == (2, 3)
+  expect request_at(:entries(2), 1).answer(leader, ten_bytes).range() == (2, 3)
   expect request_at(:entries(1), 1).answer(leader, ten_bytes) fails :stale
 }
 

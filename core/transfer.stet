@@ -1,0 +1,127 @@
+// Carries out a plan on a Replica, piece by piece.
+//
+// A snapshot's tag is the SHA-256 of its bytes. Working that out for every piece would be
+// quadratic, so the leader only does it for the first and the last. A piece between them could be
+// from another snapshot, so the follower checks the whole against the tag before it installs it.
+
+part of replica
+
+// Some of a snapshot's bytes, or some entries.
+pub type Piece<T: Owned + Copy> {
+  // This isn't for a BareTransfer, which would trust the tag.
+  internal readonly bare: BarePiece,
+  pub readonly bytes: List<u8>,
+  pub readonly entries: List<Entry<T>>,
+}
+  claim match @bare {
+    :snapshot(part) => @bytes.size == part.end - part.start and @entries.size == 0
+    :entries(part) => @entries.size == part.end - part.start and @bytes.size == 0
+  }
+  claim if @bare is :entries(part) {
+    every run in part.epochs.runs {
+      every i in run.start..run.end { @entries.get(i)?.epoch == run.epoch }
+    }
+  }
+
+pub Piece<T: Json> is Json
+pub Piece<T: Bytes<For>> is Bytes
+
+// The start and the end of the piece's bytes in their snapshot, or of its entries in their log.
+pub fn Piece.range(self) -> (Offset, Offset) { @bare.range() }
+
+// The follower's side of a transfer. It holds the bytes of a snapshot until they've all come.
+pub type Transfer { internal readonly bare: BareTransfer, internal readonly bytes: List<u8> }
+  claim @bytes.size == @bare.stored_count()
+
+pub Transfer is Json, Bytes
+
+pub fn Transfer.plan(self) -> read Plan { @bare.plan }
+pub fn Transfer.is_finished(self) -> Bool { @bare.is_finished() }
+pub fn Transfer.entries_left(self) -> Offset { @bare.entries_left() }
+
+// The bytes of the snapshot that have yet to come. That's unknown until its first piece has.
+pub fn Transfer.bytes_left(self) -> Offset? { @bare.bytes_left() }
+
+// What to send to the leader next, or none if the transfer is finished.
+pub fn Transfer.request(self, max_entries: Limit, max_bytes: Limit) -> Request? {
+  @bare.request(max_entries, max_bytes)
+}
+
+// Refuses whatever `abandoned_by` would. A plan with nothing to fetch is carried out at once, and
+// only then are any abandoned entries returned with the transfer.
+pub fn Replica.start_transfer(edit self, take plan: Plan) -> (Transfer, List<Entry<T>>)
+    fails Refusal {
+  (bare, _) = BareTransfer.start(plan, edit @summary)
+  abandoned = if bare.has_cut() { take_abandoned(edit @entries, bare.plan) } else { [] }
+  (Transfer { bare, bytes: [] }, abandoned)
+}
+
+// The leader's reply to a follower's request.
+pub fn Replica.piece_for(self, request: Request) -> Piece<T> fails Refusal {
+  bare = request.answer(@summary, identify(@snapshot, request))
+  match bare {
+    :snapshot(part) => Piece { bytes: part_of(@snapshot, part.start, part.end), entries: [], bare }
+    :entries(part) => {
+      first = @summary.retained_from
+      Piece { bytes: [], entries: part_of(@entries, part.start - first, part.end - first), bare }
+    }
+  }
+}
+
+// Returns the abandoned entries, if this is the piece that cuts them. A piece that doesn't start
+// where the follower has got to is ignored, and a refusal changes nothing.
+pub fn Replica.receive(edit self, edit transfer: Transfer, piece: Piece<T>) -> List<Entry<T>>
+    fails Refusal {
+  if not transfer.bare.awaits(piece.bare) { return [] }
+  if piece.bare is :snapshot(part) and part.is_last() {
+    if tag_of(transfer.bytes, piece.bytes) != part.id.tag { fail :stale }
+  }
+
+  had_cut = transfer.bare.has_cut()
+  _ = transfer.bare.receive(piece.bare, edit @summary)
+  transfer.bytes.extend(piece.bytes)
+
+  var abandoned = List<Entry<T>>()
+  if transfer.bare.has_cut() and not had_cut {
+    abandoned = take_abandoned(edit @entries, transfer.bare.plan)
+    if piece.bare is :snapshot(_) {
+      @snapshot = replace(edit transfer.bytes, [])
+      @entries.clear()
+    }
+  }
+
+  @entries.extend(piece.entries)
+  abandoned
+}
+
+fn take_abandoned<T: Owned + Copy>(edit entries: List<Entry<T>>, plan: Plan) -> List<Entry<T>> {
+  count = plan.abandoned_count()
+  abandoned = copy entries.last_items(count)
+  entries.truncate(entries.size - abandoned.size)
+  abandoned
+}
+
+// The claims prove that the range is there. Indexing would stop an importer's release.
+fn part_of<T: Owned + Copy>(items: [T], start: Int, end: Int) -> List<T> {
+  proved require 0 <= start <= end <= items.size
+
+  items.slice(start, end) else []
+}
+
+// The leader's snapshot, as far as it has to be identified for this request.
+fn identify(snapshot: [u8], request: Request) -> SnapshotId {
+  tag: List<u8> = match request.position {
+    :entries(_) => []
+    :snapshot(_, some(earlier)) if request.limit < snapshot.size - earlier.count => earlier.id.tag
+    :snapshot(_, _) => tag_of(snapshot, [])
+  }
+
+  SnapshotId { size: snapshot.size, tag }
+}
+
+// The tag of the snapshot that has these bytes, and then the rest.
+fn tag_of(bytes: [u8], rest: [u8]) -> List<u8> {
+  var hash = Sha256.new()
+  hash.add(bytes)
+  copy hash.digest_with(rest)[..]
+}
