@@ -1,6 +1,10 @@
 // The two ways to use the package, behind one set of calls, so that the cluster can run on either.
 
-import diverged { Entry, Fork, Offset, Patch, Plan, Refusal, Repair, Replica, Summary, plan_repair }
+import diverged {
+  Action, BarePiece, BareTransfer, Entry, Fork, Limit, Offset, Patch, Piece, Plan, Refusal, Repair,
+  Replica, Request, SnapshotId, Summary, Transfer, plan_repair,
+}
+import ./two_servers { sent }
 
 // A server's own storage, used as README.md says. Only a plan's steps tell it what to cut or fetch.
 pub data Disk {
@@ -119,4 +123,141 @@ pub fn Log.repair_from(edit self, leader: Log) -> Started fails Refusal {
 
   :disk(from) = leader else panic("a cluster has one kind of log")
   @apply(:plan(plan_repair(@summary(), from.summary), from))
+}
+
+// A transfer. One for a disk has the bytes that it has been told to store.
+pub type Download = replica(Transfer) | disk(BareTransfer, stored: List<u8>)
+
+// A piece. One from a disk has the bytes or the values that it was told to read.
+pub type Parcel = replica(Piece<Int>) | disk(BarePiece, bytes: List<u8>, values: List<Int>)
+
+pub fn Download.request(self, max_entries: Limit, max_bytes: Limit) -> Request? {
+  match self {
+    :replica(transfer) => transfer.request(max_entries, max_bytes)
+    :disk(transfer, _) => transfer.request(max_entries, max_bytes)
+  }
+}
+
+pub data Status { is_finished: Bool = false, bytes_left: Offset? = 0, entries_left: Offset = 0 }
+
+pub fn Download.status(self) -> Status {
+  (is_finished, bytes_left, entries_left) = match self {
+    :replica(transfer) => (transfer.is_finished(), transfer.bytes_left(), transfer.entries_left())
+    :disk(transfer, _) => (transfer.is_finished(), transfer.bytes_left(), transfer.entries_left())
+  }
+
+  Status { is_finished, bytes_left, entries_left }
+}
+
+pub fn Parcel.range(self) -> (Offset, Offset) {
+  match self {
+    :replica(piece) => piece.range()
+    :disk(piece, _, _) => piece.range()
+  }
+}
+
+pub fn Parcel.bytes(self) -> [u8] {
+  match self {
+    :replica(piece) => piece.bytes
+    :disk(_, bytes, _) => bytes
+  }
+}
+
+// These three are the value after it's been written out and read back.
+pub fn Parcel.read_back(self) -> Parcel {
+  match self {
+    :replica(piece) => :replica(sent(piece))
+    :disk(piece, bytes, values) => :disk(sent(piece), bytes, values)
+  }
+}
+
+pub fn Download.read_back(self) -> Download {
+  match self {
+    :replica(transfer) => :replica(sent(transfer))
+    :disk(transfer, stored) => :disk(sent(transfer), stored)
+  }
+}
+
+pub fn Log.read_back(self) -> Log {
+  match self {
+    :replica(log) => :replica(sent(log))
+    :disk(disk) => :disk(Disk { ..disk, summary: sent(disk.summary) })
+  }
+}
+
+pub fn Log.start_transfer(edit self, plan: Plan) -> (Download, List<Entry<Int>>) fails Refusal {
+  match edit self {
+    :replica(log) => {
+      (transfer, abandoned) = log.start_transfer(plan)
+      (:replica(transfer), abandoned)
+    }
+    :disk(disk) => {
+      (transfer, actions) = BareTransfer.start(plan, edit disk.summary)
+      var stored = List<u8>()
+      abandoned = disk.take_actions(actions, edit stored, [], [])
+      (:disk(transfer, stored), abandoned)
+    }
+  }
+}
+
+pub fn Log.piece_for(self, request: Request) -> Parcel fails Refusal {
+  match self {
+    :replica(log) => :replica(log.piece_for(request))
+    :disk(disk) => {
+      // These snapshots are short enough to be their own tags.
+      id = SnapshotId { size: disk.snapshot.size, tag: disk.snapshot }
+      piece = request.answer(disk.summary, id)
+      (start, end) = piece.range()
+      if piece is :snapshot(_) { return :disk(piece, disk.snapshot[start..end], []) }
+      :disk(piece, [], disk.entries[start - disk.first..end - disk.first].map(entry => entry.value))
+    }
+  }
+}
+
+pub fn Log.receive(edit self, edit download: Download, parcel: Parcel) -> List<Entry<Int>>
+    fails Refusal {
+  if edit self is :replica(log)
+      and edit download is :replica(transfer)
+      and parcel is :replica(piece) {
+    return log.receive(edit transfer, piece)
+  }
+
+  :disk(disk) = edit self else panic("a cluster has one kind of log")
+  :disk(transfer, stored) = edit download else panic("a cluster has one kind of log")
+  :disk(piece, bytes, values) = parcel else panic("a cluster has one kind of log")
+  disk.take_actions(transfer.receive(piece, edit disk.summary), edit stored, bytes, values)
+}
+
+// Returns the entries that were truncated.
+fn Disk.take_actions(
+  edit self,
+  actions: [Action],
+  edit stored: List<u8>,
+  bytes: [u8],
+  values: [Int],
+) -> List<Entry<Int>> {
+  var abandoned = List<Entry<Int>>()
+  for action in actions {
+    end_now = @first + @entries.size
+    match action {
+      :store_bytes(start, end) => {
+        expect start == stored.size and end == start + bytes.size
+        stored.extend(bytes)
+      }
+      :truncate(start, end) => {
+        expect start < end == end_now
+        abandoned = @entries.split_off(start - @first)
+      }
+      :install_snapshot(end) => (@snapshot, @first, @entries) = (replace(edit stored, []), end, [])
+      :append(start, end) => {
+        expect start == end_now and end == start + values.size
+        for i, value in values {
+          epoch = @summary.epoch_at(start + i) else panic("the summary is in step")
+          @entries.push(Entry { epoch, value })
+        }
+      }
+    }
+  }
+
+  abandoned
 }

@@ -6,7 +6,7 @@ import json { Json }
 import ./repair { log_of }
 
 // The message as it's read at the other end, here after a trip through each format.
-fn sent<T: Json + Bytes<bytes.Anywhere> + Owned>(message: T) -> T {
+pub fn sent<T: Json + Bytes<bytes.Anywhere> + Owned>(message: T) -> T {
   read = bytes.try_decode<T>(bytes.encode(message)) else panic("the bytes can't be read")
   json.try_decode<T>(json.encode(read)) else panic("the JSON can't be read")
 }

@@ -1,0 +1,197 @@
+// Worked examples of transfers. Each runs on replicas and on storage of the servers' own, with
+// limits of 2 entries and 4 bytes, and each message is written out and read back.
+
+import diverged { Entry, Epoch, Offset, Plan, Replica, Request, plan_repair }
+import ./logs { Disk, Download, Log, Parcel, Status }
+import ./two_servers { sent }
+
+const finished = Status { is_finished: true }
+
+// Each word is an epoch's digit followed by a letter, as in "1a 1b 2c".
+fn entries_of(words: Str) -> List<Entry<Int>> {
+  words.words().map(word => Entry { epoch: Epoch(word[0] - '0'), value: Int(word[1]) })
+}
+
+fn Log.add(edit self, words: Str) {
+  for entry in entries_of(words) { @append(entry) }
+}
+
+fn Log.commit_and_compact(edit self, end: Offset, state: Str) {
+  @commit(end)
+  @compact(end, state, 0)
+}
+
+type Pair { follower: Log, leader: Log, download: Download? = none }
+
+fn Pair.new(follower: Str = "1a 1x 1y", leader: Str = "1a 2b 2c 2d 2e 2f") -> Pair {
+  empty = each(Log.replica(Replica.new()), Log.disk(Disk {}))
+  var pair = Pair { follower: empty, leader: empty }
+  pair.follower.add(follower)
+  pair.leader.add(leader)
+  pair
+}
+
+fn Pair.plan(self) -> Plan { sent(plan_repair(@follower.summary(), @leader.summary())) }
+fn Pair.steps(self) -> Text { @plan().steps().map(step => "{step}").join(", ") }
+
+fn Pair.start(edit self) -> List<Entry<Int>> {
+  (download, abandoned) = @follower.start_transfer(@plan())
+  @download = download
+  abandoned
+}
+
+fn Pair.status(self) -> Status? { @download.map(download => download.status()) }
+
+fn Pair.fetch(self) -> Parcel {
+  request = @download?.request(2, 4) else panic("no transfer is under way")
+  @leader.piece_for(sent(request)).read_back()
+}
+
+fn Pair.receive(edit self, parcel: Parcel) -> List<Entry<Int>> {
+  edit download = @download else panic("no transfer has started")
+  @follower.receive(edit download, parcel)
+}
+
+// Fetches and receives one piece. Returns its bytes or else its range, and what was abandoned.
+fn Pair.step(edit self) -> (Text, List<Entry<Int>>) {
+  parcel = @fetch()
+  (start, end) = parcel.range()
+  shown = if parcel.bytes().is_empty() { "{start}..{end}" } else { parcel.bytes().utf8_lossy() }
+  (shown, @receive(parcel))
+}
+
+fn Pair.finish(edit self) {
+  while @status() != finished { _ = @step() }
+}
+
+// The usual pair, after the first piece of its entries.
+fn catching_up() -> Pair {
+  var pair = Pair.new()
+  expect pair.start() == [] and pair.step() == ("1..3", entries_of("1x 1y"))
+  pair
+}
+
+// The usual pair with a snapshot, after the first piece of that.
+fn fetching_snapshot() -> Pair {
+  var pair = Pair.new()
+  pair.leader.commit_and_compact(4, "0123456789")
+  expect pair.start() == [] and pair.status() == Status { bytes_left: none, entries_left: 2 }
+  expect pair.step() == ("0123", [])
+  pair
+}
+
+test "entries come in pieces, and the first cuts the follower's log, once" {
+  var pair = Pair.new()
+  before = copy pair.follower
+  expect pair.start() == [] and pair.follower == before
+  expect pair.status() == Status { entries_left: 5 }
+
+  first = pair.fetch()
+  expect first.range() == (1, 3) and pair.receive(first) == entries_of("1x 1y")
+  expect pair.follower.entries() == entries_of("1a 2b 2c")
+  expect pair.status() == Status { entries_left: 3 }
+
+  after_first = copy pair
+  expect pair.receive(first) == [] and pair == after_first
+
+  expect pair.step() == ("3..5", []) and pair.step() == ("5..6", [])
+  expect pair.status() == finished and pair.follower == pair.leader
+}
+
+test "a snapshot comes first, and goes on from where it was after a restart" {
+  var pair = fetching_snapshot()
+  expect pair.step() == ("4567", []) and pair.follower.entries() == entries_of("1a 1x 1y")
+  expect pair.follower.snapshot().is_empty()
+  expect pair.status() == Status { bytes_left: 2, entries_left: 2 }
+
+  pair.follower = pair.follower.read_back()
+  pair.download = pair.download.map(download => download.read_back())
+  expect pair.step() == ("89", entries_of("1x 1y"))
+  expect pair.follower.snapshot().utf8() == "0123456789" and pair.follower.entries() == []
+
+  expect pair.step() == ("4..6", [])
+  expect pair.status() == finished and pair.follower == pair.leader
+}
+
+test "a snapshot that's replaced by one of the same offset and length is stale" {
+  var pair = fetching_snapshot()
+  before = copy pair.follower
+  pair.leader.compact(4, "abcdefghij", 0)
+  expect pair.finish() fails :stale
+  expect pair.follower == before and before.entries() == entries_of("1a 1x 1y")
+
+  _ = pair.start()
+  pair.finish()
+  expect pair.follower.snapshot().utf8() == "abcdefghij"
+}
+
+test "both servers can go on working, and the transfer ends where its plan does" {
+  var pair = catching_up()
+  pair.leader.add("2g")
+  pair.leader.commit_and_compact(3, "abc")
+  pair.follower.commit(3)
+  pair.follower.compact(2, "ab", 0)
+  pair.finish()
+  expect pair.follower.summary().end() == 6 and pair.follower.entries() == entries_of("2c 2d 2e 2f")
+}
+
+test "a leader that has compacted what's needed is stale, and a new repair abandons nothing" {
+  var pair = catching_up()
+  pair.leader.commit_and_compact(4, "abcd")
+  expect pair.fetch() fails :stale
+  expect pair.steps() == "install a snapshot of 0..4, catch up on 4..6"
+  expect pair.start() == [] and pair.step() == ("abcd", [])
+}
+
+test "a leader that has been repaired is stale, and a new repair builds on what has come" {
+  var pair = catching_up()
+  var newer: Log = if pair.leader is :replica(_) { :replica(Replica.new()) } else { :disk(Disk {}) }
+  newer.add("1a 2b 2c 3p 3q 3r")
+  for entry in pair.leader.repair_from(newer).awaited { pair.leader.append(entry) }
+  expect pair.leader == newer
+
+  expect pair.finish() fails :stale
+  expect pair.follower.entries() == entries_of("1a 2b 2c") and pair.steps() == "catch up on 3..6"
+}
+
+test "committing an entry that's yet to be cut is refused as it is for a patch" {
+  var pair = fetching_snapshot()
+  if each(false, true) { _ = pair.step() }
+  pair.follower.commit(2)
+  before = copy pair.follower
+  expect pair.finish() fails :would_discard_committed(1, 2)
+  expect pair.follower == before
+}
+
+test "appending to the follower makes a transfer stale" {
+  var pair = fetching_snapshot()
+  if each(false, true) { _ = pair.step() }
+  pair.follower.add("1z")
+  before = copy pair.follower
+  expect pair.finish() fails :stale
+  expect pair.follower == before
+}
+
+test "a transfer with nothing to fetch is finished at its start" {
+  var pair = Pair.new("1a 1b", "1a")
+  expect pair.start() == entries_of("1b")
+  expect pair.status() == finished and pair.follower == pair.leader
+}
+
+test "unrelated logs are refused before any piece" {
+  var pair = Pair.new("1a 1x 3c", "1a 2b 3c")
+  before = copy pair.follower
+
+  // The fork is all that the leader sees, so it makes a plan, which the follower has to refuse.
+  fork = plan_repair(before.summary(), before.summary()).fork
+  plan = sent(Plan.new(pair.leader.summary(), fork))
+  expect pair.follower.start_transfer(plan) fails :unrelated_logs(3)
+  expect pair.follower == before
+}
+
+test "a snapshot of no bytes is installed too" {
+  var pair = Pair.new("", "1a")
+  pair.leader.commit_and_compact(1, "")
+  expect pair.start() == [] and pair.step() == ("0..0", [])
+  expect pair.status() == finished and pair.follower.summary().snapshot_end == 1
+}
