@@ -1,0 +1,65 @@
+// Transfers a million entries and a large snapshot in small pieces. Any step that went through the
+// whole plan or the whole snapshot for each piece would take minutes.
+
+import bytes
+import diverged {
+  BareTransfer, Epoch, Limit, Piece, Replica, Request, SnapshotId, Summary, plan_repair,
+}
+
+const million = 1_000_000
+
+// A million entries of 100 bytes, each in an epoch of its own.
+fn long_log() -> Replica<Text> {
+  var log = Replica<Text>.new()
+  for n in 1..=million { log.append(Epoch(n), n.zero_pad(100)) }
+  log
+}
+
+fn check_transfer(take follower: Replica<Text>, leader: Replica<Text>, expected_pieces: Int) {
+  started = Clock.monotonic()
+  var (transfer, _) = follower.start_transfer(plan_repair(follower.summary, leader.summary))
+  var pieces = 0
+  while transfer.request(max_entries: 100, max_bytes: 10_000) is some(request) {
+    asked = bytes.encode(request)
+    heard = bytes.try_decode<Request>(asked) else panic("the request can't be read")
+    reply = bytes.encode(leader.piece_for(heard))
+    piece = bytes.try_decode<Piece<Text>>(reply) else panic("the piece can't be read")
+    _ = follower.receive(edit transfer, piece)
+
+    if asked.size >= 1000 or reply.size >= 20_000 { panic("a message is too large") }
+    pieces += 1
+  }
+
+  took = Clock.monotonic() - started
+  Console.print("{transfer.plan().steps()} took {took}, in {pieces} pieces")
+  if took >= 10s { panic("the transfer is too slow") }
+  if pieces != expected_pieces { panic("the pieces aren't as large as they can be") }
+  if follower != leader { panic("the logs don't match") }
+}
+
+// With one's own storage, and the smallest limits, so that there's a piece for each entry and byte.
+fn check_bare_transfer(take follower: Summary, leader: Summary) {
+  started = Clock.monotonic()
+  var (transfer, _) = BareTransfer.start(plan_repair(follower, leader), edit follower)
+  snapshot = SnapshotId { size: million, tag: [1] }
+  while transfer.request(max_entries: 1, max_bytes: 1) is some(request) {
+    _ = transfer.receive(request.answer(leader, snapshot), edit follower)
+  }
+
+  Console.print("{transfer.plan.steps()} took {Clock.monotonic() - started}, with own storage")
+  if follower != leader { panic("the summaries don't match") }
+}
+
+fn main() {
+  var leader = long_log()
+  check_transfer(Replica.new(), leader, expected_pieces: 10_000)
+  check_bare_transfer(Summary.new(), leader.summary)
+
+  // The follower shares a quarter of a million epochs, and needs a snapshot of 100 MB.
+  var follower = Replica<Text>.new()
+  for entry in leader.entries[..million / 4] { follower.append(entry.epoch, entry.value) }
+  leader.commit(million / 2)
+  leader.compact(million / 2, List.filled_by(100 * million, n => u8.wrap(n)))
+  check_bare_transfer(follower.summary, leader.summary)
+  check_transfer(follower, leader, expected_pieces: 15_000)
+}
