@@ -97,7 +97,15 @@ internal fn History.extend(edit self, entries: History) {
   }
 
   // The claims prove that no append fails. A `panic` here would stop an importer's release.
-  for run in entries.runs {
+  for at, run in entries.runs {
+    invariant @end() == start + (entries.runs.get(at)?.start else entries.end())
+    invariant if entries.runs.get(at) is some(next) and @last_epoch() is some(last) { last <= next.epoch }
+    invariant every offset in 0..@end() {
+      @epoch_at(offset)
+        == if offset < start { (old self).epoch_at(offset) } else { entries.epoch_at(offset - start) }
+    }
+
+    proof runs_are_ordered(entries.runs)
     @append(run.epoch, run.end - run.start) catch _ {}
   }
 }
