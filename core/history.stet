@@ -85,28 +85,39 @@ pub fn History.append(edit self, epoch: Epoch, count: Offset) fails AppendError 
   }
 }
 
-// Appends entries, given their history as a log of their own.
+// Appends entries, given their history as a log of their own. They have to be able to follow. That
+// isn't a `proved require`, since an importer's release would then lose this package's guards.
 internal fn History.extend(edit self, entries: History) {
-  spec start = (old self).end()
+  spec can_follow = entries.can_follow(old self)
 
-  proved require entries.can_follow(self)
-  claim @end() == start + entries.end()
-  claim every offset in 0..@end() {
-    @epoch_at(offset)
-      == if offset < start { (old self).epoch_at(offset) } else { entries.epoch_at(offset - start) }
-  }
+  claim @end() >= (old self).end()
+  claim every offset in 0..(old self).end() { @epoch_at(offset) == (old self).epoch_at(offset) }
+  claim if can_follow { @is_joined(old self, entries, entries.end()) }
 
-  // The claims prove that no append fails. A `panic` here would stop an importer's release.
+  // The claim proves that no append fails. A `panic` here would stop an importer's release.
   for at, run in entries.runs {
-    invariant @end() == start + (entries.runs.get(at)?.start else entries.end())
-    invariant if entries.runs.get(at) is some(next) and @last_epoch() is some(last) { last <= next.epoch }
-    invariant every offset in 0..@end() {
-      @epoch_at(offset)
-        == if offset < start { (old self).epoch_at(offset) } else { entries.epoch_at(offset - start) }
+    invariant @end() >= (old self).end()
+    invariant every offset in 0..(old self).end() {
+      @epoch_at(offset) == (old self).epoch_at(offset)
+    }
+
+    invariant if can_follow {
+      @is_joined(old self, entries, entries.runs.get(at)?.start else entries.end())
+    }
+
+    invariant if can_follow and entries.runs.get(at) is some(next) and @last_epoch() is some(last) {
+      last <= next.epoch
     }
 
     proof runs_are_ordered(entries.runs)
     @append(run.epoch, run.end - run.start) catch _ {}
+  }
+}
+
+// After the entries of `earlier`, this log has the first `count` of `entries`, and no more.
+internal spec fn History.is_joined(self, earlier: History, entries: History, count: Int) -> Bool {
+  @end() == earlier.end() + count and every offset in earlier.end()..@end() {
+    @epoch_at(offset) == entries.epoch_at(offset - earlier.end())
   }
 }
 

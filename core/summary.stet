@@ -94,14 +94,10 @@ pub fn Summary.compact(edit self, end: Offset, keep: Offset = 0) fails OutOfRang
 
 // Records new entries, given their history as a log of their own.
 internal fn Summary.extend(edit self, entries: History) {
-  spec start = (old self).end()
-
-  proved require entries.can_follow(@history)
   claim self == Summary { ..old self, history: @history }
-  claim @end() == start + entries.end()
-  claim every offset in 0..@end() {
-    @epoch_at(offset)
-      == if offset < start { (old self).epoch_at(offset) } else { entries.epoch_at(offset - start) }
+  claim every offset in 0..(old self).end() { @epoch_at(offset) == (old self).epoch_at(offset) }
+  claim if entries.can_follow(old @history) {
+    @history.is_joined(old @history, entries, entries.end())
   }
 
   @history.extend(entries)

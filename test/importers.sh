@@ -36,7 +36,7 @@ every_call() {
   cat <<'STET'
 import bytes { Bytes }
 import json { Json }
-import logs/diverged { Patch, Replica, plan_repair }
+import logs/diverged { Patch, Piece, Replica, Transfer, plan_repair }
 
 data Command { key: Text }
 
@@ -57,6 +57,16 @@ fn main() {
   var restored = json.decode<Replica<Command>>(json.encode(follower))
   _ = restored.repair_from(leader)
   if restored.get(1) is some(entry) { Console.print(entry.value.key) }
+
+  var empty = Replica<Command>.new()
+  (started, _) = empty.start_transfer(plan_repair(empty.summary, leader.summary))
+  var transfer = json.decode<Transfer>(json.encode(started))
+  for _ in 0..2 {
+    reply = bytes.encode(leader.piece_for(transfer.request(9, 9) else return))
+    piece = bytes.try_decode<Piece<Command>>(reply) else return
+    _ = empty.receive(edit transfer, piece)
+    Console.print("{piece.range()}")
+  }
 }
 STET
 }
@@ -64,5 +74,5 @@ STET
 # A server may ask for proof that nothing it calls can panic or hang.
 for demands in '' 'must not panic\nmust terminate\n\n'; do
   { printf "$demands"; every_call; } | release_and_run > printed
-  printf 'lost\nsent\n' | diff - printed
+  printf 'lost\nsent\n(0, 5)\n(1, 2)\n' | diff - printed
 done
