@@ -5,7 +5,7 @@ import json { Json }
 import ./history { Offset }
 import ./plan { Plan, Refusal }
 import ./request { Arrived, BarePiece, EntriesPart, Limit, Position, Request, SnapshotPart }
-import ./summary { Summary }
+import ./summary { Summary, keeps_committed }
 
 // What the follower has to do to its storage.
 pub type Action =
@@ -44,6 +44,18 @@ pub BareTransfer is Json, Bytes
 // only then can there be an action.
 pub fn BareTransfer.start(take plan: Plan, edit follower: Summary) -> (BareTransfer, List<Action>)
     fails Refusal {
+  claim succeeds == (old plan).fits(old follower)
+  claim if succeeds {
+    result.0.plan == old plan and result.0.is_in_step_with(follower)
+  }
+
+  claim if succeeds {
+    result.0.is_finished() == (result.0.plan.leader_end == result.0.plan.fork.shared)
+  }
+
+  claim if fails or not result.0.is_finished() { follower == old follower }
+  claim keeps_committed(old follower, follower)
+
   plan.check(follower)
   from = plan.catch_up_from()
   position: Position = if plan.snapshot is none { :entries(from) } else { :snapshot(from, none) }
@@ -68,6 +80,8 @@ pub fn BareTransfer.bytes_left(self) -> Offset? {
 
 // What to send to the leader next, or none if the transfer is finished.
 pub fn BareTransfer.request(self, max_entries: Limit, max_bytes: Limit) -> Request? {
+  claim (result is none) == @is_finished()
+
   if @is_finished() { return none }
   Request {
     position: @position,
@@ -100,6 +114,30 @@ internal fn BareTransfer.awaits(self, piece: BarePiece) -> Bool {
 // and repeat them. A refusal changes nothing.
 pub fn BareTransfer.receive(edit self, piece: BarePiece, edit follower: Summary) -> List<Action>
     fails Refusal {
+  spec before = old follower
+  spec is_taken = succeeds and (old self).awaits(piece)
+
+  claim @plan == old @plan
+  claim if not (old self).awaits(piece) { succeeds and result.is_empty() }
+  claim if not is_taken { self == old self and follower == before }
+  claim never fails :unrelated_logs(_)
+
+  // Whatever the piece is, it spares what's committed, and nothing changes before the cut.
+  claim keeps_committed(before, follower)
+  claim if not @has_cut() { follower == before }
+
+  // The cut is made once, and that's the only time that the storage is told to truncate.
+  claim if (old self).has_cut() { @has_cut() }
+  claim if succeeds {
+    result.any(action => action is :truncate(_, _))
+      == (@has_cut() and not (old self).has_cut() and @plan.fork.shared < @plan.fork.end)
+  }
+
+  // A log stays in step. Whatever has happened to it, it's in step if this piece is the last.
+  claim if (old self).is_in_step_with(before) or (is_taken and @is_finished()) {
+    @is_in_step_with(follower)
+  }
+
   if not @awaits(piece) { return [] }
   match piece {
     :snapshot(part) => @receive_bytes(part, edit follower)
@@ -132,7 +170,20 @@ fn BareTransfer.receive_entries(
   part: EntriesPart,
   edit follower: Summary,
 ) -> List<Action> fails Refusal {
-  proved require @position == :entries(part.start)
+  proved require @position == :entries(part.start) and not @is_finished()
+  claim if succeeds {
+    follower.end() == part.end and every offset in part.start..part.end {
+      follower.epoch_at(offset) == @plan.epoch_at(offset)
+    }
+  }
+
+  claim if succeeds {
+    every offset in 0..part.start { follower.epoch_at(offset) == (old follower).epoch_at(offset) }
+  }
+
+  claim if succeeds and ((old self).is_in_step_with(old follower) or @is_finished()) {
+    @is_in_step_with(follower)
+  }
 
   if not @plan.has_entries(part.start, part.epochs) { fail :stale }
 
@@ -162,4 +213,11 @@ fn cut(plan: Plan, edit follower: Summary) -> List<Action> fails Refusal {
   if plan.fork.shared < plan.fork.end { actions.push(:truncate(plan.fork.shared, plan.fork.end)) }
   if plan.snapshot is some(history) { actions.push(:install_snapshot(history.end())) }
   actions
+}
+
+// Until the cut, the log is the one that the plan was made for. After it, the log has the leader's
+// epochs, and lacks just the entries that are left.
+pub spec fn BareTransfer.is_in_step_with(self, follower: Summary) -> Bool {
+  if not @has_cut() { return @plan.fits(follower) }
+  @plan.has_prefix(follower.history) and follower.end() + @entries_left() == @plan.leader_end
 }

@@ -175,6 +175,10 @@ internal fn Plan.epoch_at(self, offset: Int) -> Epoch? {
 // Whether the catch-up has entries with this history, from `start` on.
 internal fn Plan.has_entries(self, start: Offset, entries: History) -> Bool {
   require @catch_up_from() <= start
+  claim result
+    == (start + entries.end() <= @leader_end and every offset in start..start + entries.end() {
+      @epoch_at(offset) == entries.epoch_at(offset - start)
+    })
 
   count = entries.end()
   skipped = start - @catch_up_from()
@@ -185,6 +189,7 @@ internal fn Plan.has_entries(self, start: Offset, entries: History) -> Bool {
 // Whether a log that has reached the catch-up has only the leader's epochs.
 internal fn Plan.begins_with(self, log: History) -> Bool {
   require @catch_up_from() <= log.end()
+  claim result == @has_prefix(log)
 
   from = @catch_up_from()
   log.agrees_before(@history_before_catch_up(), from)
@@ -262,6 +267,12 @@ pub spec fn Plan.fits(self, follower: Summary) -> Bool {
     and every offset in 0..@fork.shared {
       follower.epoch_at(offset) == @history_before_catch_up().epoch_at(offset)
     }
+}
+
+// The leader's log, as it was when the plan was made, has all of this log's epochs.
+pub spec fn Plan.has_prefix(self, log: History) -> Bool {
+  log.end() <= @leader_end
+    and every offset in 0..log.end() { log.epoch_at(offset) == @epoch_at(offset) }
 }
 
 // The plan has this leader's epochs, asks only for what it has, and ends where its log does.
