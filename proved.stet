@@ -4,7 +4,10 @@ import ./core/fork { agree_at, are_related }
 import ./core/rules
 import ./core/search { find_fork }
 import ./core/summary { keeps_committed }
-import ./diverged { Fork, Offset, OutOfRange, Patch, Plan, Refusal, Repair, Replica, Summary }
+import ./diverged {
+  Fork, Offset, OutOfRange, Patch, Plan, Refusal, Repair, Replica, Request, Summary, Transfer,
+  Entry,
+}
 
 // Over a network, a fork can come from stale answers, from two leaders, or from an older state of
 // the follower. So this takes any fork at all, and shows that the repair is either right or
@@ -70,6 +73,85 @@ pub fn seed_follower(take leader: Replica<Text>, end: Offset, state: [u8]) -> Re
   var follower = Replica<Text>.new()
   _ = follower.repair_from(leader)
   follower
+}
+
+// A transfer's start, from any fork at all. It returns the entries that were abandoned.
+pub fn start_at_any_fork(
+  edit follower: Replica<Text>,
+  leader: Replica<Text>,
+  fork: Fork,
+) -> (Transfer, List<Entry<Text>>) fails Refusal {
+  spec before = old follower
+
+  claim if succeeds { result.0.plan().is_from(leader.summary) }
+  claim if fails or not result.0.is_finished() { identical(follower, before) }
+  claim if succeeds and result.0.is_finished() { rules.epochs_match(follower, leader) }
+  claim if succeeds and result.0.is_finished() and rules.are_from_one_cluster(before, leader) {
+    rules.logs_match(follower, leader) and rules.are_the_unshared(result.1, before, leader)
+  }
+
+  follower.start_transfer(Plan.new(leader.summary, fork))
+}
+
+// One piece of a transfer whose plan was made from the log `planned`. The piece may be late or
+// repeated, so it answers any request at all, and comes from any log. The follower may have done
+// anything since the last piece. So these rules hold wherever a transfer stops.
+pub fn receive_any_piece(
+  edit follower: Replica<Text>,
+  edit transfer: Transfer,
+  planned: Replica<Text>,
+  sender: Replica<Text>,
+  request: Request,
+) -> List<Entry<Text>> fails Refusal {
+  spec before = old follower
+  spec was_unfinished = not (old transfer).is_finished()
+  spec is_one_cluster =
+    rules.are_from_one_cluster(before, planned) and rules.are_from_one_cluster(sender, planned)
+
+  proved require transfer.plan().is_from(planned.summary)
+  claim transfer.plan() == (old transfer).plan()
+  claim if fails { identical(follower, before) }
+
+  // For any logs at all, it doesn't finish while the epochs differ.
+  claim if was_unfinished and transfer.is_finished() { rules.epochs_match(follower, planned) }
+
+  claim if is_one_cluster {
+    identical(follower, before) or rules.is_prefix(follower, planned)
+  }
+
+  claim if is_one_cluster and was_unfinished and transfer.is_finished() {
+    rules.logs_match(follower, planned)
+  }
+
+  claim if is_one_cluster and succeeds and not result.is_empty() {
+    rules.are_the_unshared(result, before, planned)
+  }
+
+  piece = sender.piece_for(request)
+  abandoned = follower.receive(edit transfer, piece)
+  spec has_appended = not identical(follower, before) and not piece.entries.is_empty()
+  spec start = piece.range().0
+  prove if has_appended and start > 0 { rules.share(before, planned, start - 1) }
+  prove if is_one_cluster and has_appended {
+    every offset in 0..start { rules.share(before, planned, offset) }
+  }
+
+  prove if is_one_cluster and has_appended {
+    every offset in 0..follower.summary.end() { rules.share(follower, planned, offset) }
+  }
+
+  prove if has_appended {
+    every offset in start..follower.summary.end() {
+      identical(follower.get(offset), sender.get(offset))
+    }
+  }
+
+  prove if has_appended {
+    every offset in start..follower.summary.end() { rules.share(sender, planned, offset) }
+  }
+
+  prove if is_one_cluster and has_appended { rules.is_prefix(follower, planned) }
+  abandoned
 }
 
 // A server with storage of its own. That's a list of every entry's value, whose first items stand

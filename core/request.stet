@@ -68,6 +68,15 @@ pub Request is Json, Bytes
 // Says what the leader has to read and send. `snapshot` describes the one that it has now. The
 // leader keeps no state for a transfer, so a request can be sent again if its piece is lost.
 pub fn Request.answer(self, leader: Summary, snapshot: SnapshotId) -> BarePiece fails Refusal {
+  claim if fails { fails :stale }
+  claim if succeeds and result is :entries(part) {
+    leader.retained_from <= part.start
+      and part.end <= leader.end()
+      and every offset in part.start..part.end {
+        part.epochs.epoch_at(offset - part.start) == leader.epoch_at(offset)
+      }
+  }
+
   if leader.epoch_at(@plan_end - 1) != @last_epoch { fail :stale }
 
   match @position {

@@ -32,6 +32,16 @@ pub spec fn logs_match<T: Owned + Copy>(a: Replica<T>, b: Replica<T>) -> Bool {
     }
 }
 
+// The follower has some of the leader's log, from its start, and nothing else.
+pub spec fn is_prefix<T: Owned + Copy>(follower: Replica<T>, leader: Replica<T>) -> Bool {
+  (every offset in 0..follower.summary.end() { share(follower, leader, offset) })
+    and every offset in max(
+      follower.summary.retained_from, leader.summary.retained_from,
+    )..follower.summary.end() {
+      identical(follower.get(offset), leader.get(offset))
+    }
+}
+
 pub spec fn shares_all_committed<T: Owned + Copy>(
   follower: Replica<T>,
   leader: Replica<T>,

@@ -51,6 +51,20 @@ pub fn Transfer.request(self, max_entries: Limit, max_bytes: Limit) -> Request? 
 // only then are any abandoned entries returned with the transfer.
 pub fn Replica.start_transfer(edit self, take plan: Plan) -> (Transfer, List<Entry<T>>)
     fails Refusal {
+  spec shared = (old plan).fork.shared
+
+  claim succeeds == (old plan).fits(old @summary)
+  claim if fails or not result.0.is_finished() { identical(self, old self) }
+  claim if succeeds {
+    result.0.plan() == old plan and result.0.is_finished() == (shared == (old plan).leader_end)
+  }
+
+  claim if succeeds {
+    identical(old @entries, @entries + result.1) and @snapshot == old @snapshot
+  }
+
+  claim if succeeds and result.0.is_finished() { @summary.end() == shared }
+
   (bare, _) = BareTransfer.start(plan, edit @summary)
   abandoned = if bare.has_cut() { take_abandoned(edit @entries, bare.plan) } else { [] }
   (Transfer { bare, bytes: [] }, abandoned)
@@ -58,6 +72,16 @@ pub fn Replica.start_transfer(edit self, take plan: Plan) -> (Transfer, List<Ent
 
 // The leader's reply to a follower's request.
 pub fn Replica.piece_for(self, request: Request) -> Piece<T> fails Refusal {
+  claim if succeeds and result.bare is :entries(part) {
+    every offset in part.start..part.end {
+      identical(result.entries.get(offset - part.start), @get(offset))
+    }
+  }
+
+  claim if succeeds and result.bare is :snapshot(part) {
+    part.id.size == @snapshot.size and result.bytes == @snapshot[part.start..part.end]
+  }
+
   bare = request.answer(@summary, identify(@snapshot, request))
   match bare {
     :snapshot(part) => Piece { bytes: part_of(@snapshot, part.start, part.end), entries: [], bare }
@@ -72,6 +96,65 @@ pub fn Replica.piece_for(self, request: Request) -> Piece<T> fails Refusal {
 // where the follower has got to is ignored, and a refusal changes nothing.
 pub fn Replica.receive(edit self, edit transfer: Transfer, piece: Piece<T>) -> List<Entry<T>>
     fails Refusal {
+  spec before = old self
+  spec plan = (old transfer).plan()
+  spec is_taken = succeeds and (old transfer).bare.awaits(piece.bare)
+  spec was_whole = not (old transfer).bare.has_cut()
+
+  claim transfer.plan() == plan
+  claim if not (old transfer).bare.awaits(piece.bare) { succeeds }
+  claim if not is_taken { identical(self, before) and transfer == old transfer }
+  claim if not transfer.bare.has_cut() { identical(self, before) }
+
+  // The abandoned entries are handed back by the piece that cuts them, and by no other.
+  claim if succeeds and not (was_whole and transfer.bare.has_cut()) { result.is_empty() }
+  claim if succeeds and was_whole and transfer.bare.has_cut() {
+    plan.fits(before.summary)
+      and identical(result, before.entries[plan.fork.shared - before.summary.retained_from..])
+  }
+
+  // The snapshot only ever changes to all the bytes that have come, once they match their tag.
+  claim if @snapshot != before.snapshot {
+    @snapshot == old transfer.bytes + piece.bytes
+      and piece.bare is :snapshot(part)
+      and @snapshot.size == part.id.size
+      and tag_of(old transfer.bytes, piece.bytes) == part.id.tag
+  }
+
+  claim if is_taken and piece.bare is :snapshot(_) and transfer.bare.has_cut() {
+    @entries.is_empty() and plan.has_prefix(@summary.history)
+  }
+
+  // Entries are only appended after one of the plan's, and have the plan's epochs.
+  claim if is_taken and piece.bare is :entries(part) {
+    part.start <= before.summary.end()
+      and part.end <= plan.leader_end
+      and before.summary.epoch_at(part.start - 1) == plan.epoch_at(part.start - 1)
+      and every offset in 0..part.end {
+        @summary.epoch_at(offset)
+          == if offset < part.start {
+            before.summary.epoch_at(offset)
+          } else {
+            plan.epoch_at(offset)
+          }
+      }
+  }
+
+  claim if is_taken and piece.bare is :entries(part) {
+    @summary.end() == part.end
+      and @summary.retained_from == before.summary.retained_from
+      and every offset in @summary.retained_from..part.end {
+        identical(
+          @get(offset),
+          if offset < part.start {
+            before.get(offset)
+          } else {
+            piece.entries.get(offset - part.start)
+          },
+        )
+      }
+  }
+
   if not transfer.bare.awaits(piece.bare) { return [] }
   if piece.bare is :snapshot(part) and part.is_last() {
     if tag_of(transfer.bytes, piece.bytes) != part.id.tag { fail :stale }
