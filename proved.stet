@@ -5,8 +5,8 @@ import ./core/rules
 import ./core/search { find_fork }
 import ./core/summary { keeps_committed }
 import ./diverged {
-  Fork, Offset, OutOfRange, Patch, Plan, Refusal, Repair, Replica, Request, Summary, Transfer,
-  Entry,
+  BareTransfer, Entry, Fork, Limit, Offset, OutOfRange, Patch, Plan, Refusal, Repair, Replica,
+  Request, SnapshotId, Summary, Transfer,
 }
 
 // Over a network, a fork can come from stale answers, from two leaders, or from an older state of
@@ -152,6 +152,34 @@ pub fn receive_any_piece(
 
   prove if is_one_cluster and has_appended { rules.is_prefix(follower, planned) }
   abandoned
+}
+
+// Those rules would allow every piece to be refused. This shows that the next one is taken, and is
+// as large as its limit allows, whatever else the leader has appended, committed or compacted.
+pub fn fetch_next_piece(
+  edit follower: Summary,
+  edit transfer: BareTransfer,
+  leader: Summary,
+  snapshot: SnapshotId,
+  max_entries: Limit,
+  max_bytes: Limit,
+) fails Refusal {
+  spec before = old transfer
+  spec is_undisturbed =
+    before.is_in_step_with(old follower) and before.can_go_on_with(leader, snapshot)
+
+  claim if is_undisturbed { succeeds and transfer.is_in_step_with(follower) }
+  claim if is_undisturbed and before.bytes_left() == 0 {
+    transfer.entries_left() == max(before.entries_left() - max_entries, 0)
+  }
+
+  claim if is_undisturbed and before.bytes_left() != 0 {
+    transfer.bytes_left() == max((before.bytes_left() else snapshot.size) - max_bytes, 0)
+      and transfer.entries_left() == before.entries_left()
+  }
+
+  request = transfer.request(max_entries, max_bytes) else return
+  _ = transfer.receive(request.answer(leader, snapshot), edit follower)
 }
 
 // A server with storage of its own. That's a list of every entry's value, whose first items stand

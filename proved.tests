@@ -21,3 +21,23 @@ test "the path that's proved for a server's own storage runs, with and without a
   expect follower.values == ["a", "b", "c"] and follower.summary.history == leader.summary.history
   expect repair_own_storage(edit follower, leader, fork) fails :stale
 }
+
+test "the paths that are proved for a transfer run, with and without a snapshot" {
+  var follower = Replica<Text>.new(), leader = Replica<Text>.new()
+  follower.append(1, "x")
+  for value in ["a", "b", "c"] { leader.append(2, value) }
+  leader.commit(2)
+  if each(false, true) { leader.compact(2, "ab") }
+
+  var summary = copy follower.summary
+  var (transfer, abandoned) =
+    start_at_any_fork(edit follower, leader, find_fork(summary, leader.summary))
+  var (bare, _) = BareTransfer.start(transfer.plan(), edit summary)
+  while transfer.request(1, 1) is some(request) {
+    abandoned.append(receive_any_piece(edit follower, edit transfer, leader, leader, request))
+    fetch_next_piece(edit summary, edit bare, leader.summary, SnapshotId { size: 2, tag: [] }, 1, 1)
+    expect summary == follower.summary
+  }
+
+  expect abandoned == [Entry { epoch: 1, value: "x" }] and follower.entries == leader.entries
+}

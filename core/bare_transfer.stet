@@ -4,7 +4,9 @@ import bytes { Bytes }
 import json { Json }
 import ./history { Offset }
 import ./plan { Plan, Refusal }
-import ./request { Arrived, BarePiece, EntriesPart, Limit, Position, Request, SnapshotPart }
+import ./request {
+  Arrived, BarePiece, EntriesPart, Limit, Position, Request, SnapshotId, SnapshotPart,
+}
 import ./summary { Summary, keeps_committed }
 
 // What the follower has to do to its storage.
@@ -133,6 +135,24 @@ pub fn BareTransfer.receive(edit self, piece: BarePiece, edit follower: Summary)
       == (@has_cut() and not (old self).has_cut() and @plan.fork.shared < @plan.fork.end)
   }
 
+  // The stored bytes follow each other and have one id, and they're only installed when complete.
+  claim if is_taken and piece is :snapshot(part) {
+    result.first() == :store_bytes(part.start, part.end)
+      and match old @position {
+        :snapshot(_, some(earlier)) => earlier.id == part.id and earlier.count == part.start
+        :snapshot(_, none) => part.start == 0
+        :entries(_) => false
+      }
+      and if part.end < part.id.size {
+        @position is :snapshot(_, some(now)) and now.id == part.id and now.count == part.end
+      }
+  }
+
+  claim if succeeds {
+    result.any(action => action is :install_snapshot(_))
+      == (is_taken and piece is :snapshot(part) and part.end == part.id.size)
+  }
+
   // A log stays in step. Whatever has happened to it, it's in step if this piece is the last.
   claim if (old self).is_in_step_with(before) or (is_taken and @is_finished()) {
     @is_in_step_with(follower)
@@ -220,4 +240,14 @@ fn cut(plan: Plan, edit follower: Summary) -> List<Action> fails Refusal {
 pub spec fn BareTransfer.is_in_step_with(self, follower: Summary) -> Bool {
   if not @has_cut() { return @plan.fits(follower) }
   @plan.has_prefix(follower.history) and follower.end() + @entries_left() == @plan.leader_end
+}
+
+// The leader has every epoch of the plan, and the snapshot or the entries that come next.
+pub spec fn BareTransfer.can_go_on_with(self, leader: Summary, snapshot: SnapshotId) -> Bool {
+  (every offset in 0..@plan.leader_end { leader.epoch_at(offset) == @plan.epoch_at(offset) })
+    and match @position {
+      :snapshot(end, arrived) =>
+        leader.snapshot_end == end and (arrived?.id else snapshot) == snapshot
+      :entries(start) => leader.retained_from <= start
+    }
 }
