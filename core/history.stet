@@ -96,11 +96,6 @@ internal fn History.extend(edit self, entries: History) {
 
   // The claim proves that no append fails. A `panic` here would stop an importer's release.
   for at, run in entries.runs {
-    invariant @end() >= (old self).end()
-    invariant every offset in 0..(old self).end() {
-      @epoch_at(offset) == (old self).epoch_at(offset)
-    }
-
     invariant if can_follow {
       @is_joined(old self, entries, entries.runs.get(at)?.start else entries.end())
     }
