@@ -11,7 +11,8 @@ import ./summary { Summary, keeps_committed }
 
 // What the follower has to do to its storage.
 pub type Action =
-  // Keep the piece's bytes apart from the log, as start..end of the snapshot that's coming.
+  // Keep the piece's bytes apart from the log, as start..end of the snapshot that's coming. Drop
+  // any that were stored from `start` on, as they may have been before a restart.
   | store_bytes(start: Offset, end: Offset)
   // Drop the abandoned entries, which are all those from `start` on.
   | truncate(start: Offset, end: Offset)
@@ -167,7 +168,7 @@ pub fn BareTransfer.receive(edit self, piece: BarePiece, edit follower: Summary)
 
 fn BareTransfer.receive_bytes(edit self, part: SnapshotPart, edit follower: Summary) -> List<Action>
     fails Refusal {
-  proved require @position is :snapshot(_, _)
+  require @position is :snapshot(_, _)
 
   if part.snapshot_end != @plan.catch_up_from() { fail :stale }
   if @plan.epoch_at(part.snapshot_end - 1) != part.last_epoch { fail :stale }
@@ -190,7 +191,7 @@ fn BareTransfer.receive_entries(
   part: EntriesPart,
   edit follower: Summary,
 ) -> List<Action> fails Refusal {
-  proved require @position == :entries(part.start) and not @is_finished()
+  require @position == :entries(part.start) and not @is_finished()
   claim if succeeds {
     follower.end() == part.end and every offset in part.start..part.end {
       follower.epoch_at(offset) == @plan.epoch_at(offset)

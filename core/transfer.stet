@@ -99,7 +99,7 @@ pub fn Replica.receive(edit self, edit transfer: Transfer, piece: Piece<T>) -> L
   spec before = old self
   spec plan = (old transfer).plan()
   spec is_taken = succeeds and (old transfer).bare.awaits(piece.bare)
-  spec was_whole = not (old transfer).bare.has_cut()
+  spec was_uncut = not (old transfer).bare.has_cut()
 
   claim transfer.plan() == plan
   claim if not (old transfer).bare.awaits(piece.bare) { succeeds }
@@ -107,22 +107,23 @@ pub fn Replica.receive(edit self, edit transfer: Transfer, piece: Piece<T>) -> L
   claim if not transfer.bare.has_cut() { identical(self, before) }
 
   // The abandoned entries are handed back by the piece that cuts them, and by no other.
-  claim if succeeds and not (was_whole and transfer.bare.has_cut()) { result.is_empty() }
-  claim if succeeds and was_whole and transfer.bare.has_cut() {
+  claim if succeeds and not (was_uncut and transfer.bare.has_cut()) { result.is_empty() }
+  claim if succeeds and was_uncut and transfer.bare.has_cut() {
     plan.fits(before.summary)
       and identical(result, before.entries[plan.fork.shared - before.summary.retained_from..])
   }
 
-  // The snapshot only ever changes to all the bytes that have come, once they match their tag.
-  claim if @snapshot != before.snapshot {
+  // A snapshot's bytes are collected in order, and installed once they're all there and match
+  // their tag. No other piece changes the snapshot.
+  claim if is_taken and piece.bare is :snapshot(part) and part.end == part.id.size {
     @snapshot == old transfer.bytes + piece.bytes
-      and piece.bare is :snapshot(part)
       and @snapshot.size == part.id.size
       and tag_of(old transfer.bytes, piece.bytes) == part.id.tag
-  }
-
-  claim if is_taken and piece.bare is :snapshot(_) and transfer.bare.has_cut() {
-    @entries.is_empty() and plan.has_prefix(@summary.history)
+      and @entries.is_empty()
+      and plan.has_prefix(@summary.history)
+  } else {
+    @snapshot == before.snapshot
+      and (not is_taken or transfer.bytes == old transfer.bytes + piece.bytes)
   }
 
   // Entries are only appended after one of the plan's, and have the plan's epochs.
