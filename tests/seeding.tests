@@ -3,6 +3,7 @@
 import diverged { OutOfRange, Replica }
 import json
 import ./repair { log_of }
+import ./transfer { fetch }
 
 test "a log can't be compacted at offset 0" {
   var log = log_of(each("", "1a"))
@@ -32,6 +33,12 @@ test "a log that was saved with a state at offset 0 still opens, and can pass th
       + `"snapshot_end":0,"committed":0},"snapshot":"c2VlZA==","entries":[{"epoch":1,"value":"a"}]}`
   )
   expect leader.snapshot.utf8() == "seed" and leader.entries == log_of("1a").entries
+
+  // Until then it repairs followers without the state, by a patch or by a transfer.
+  var patched = Replica<Text>.new(), transferred = Replica<Text>.new()
+  var (transfer, _) = transferred.start_transfer(patched.repair_from(leader).plan)
+  _ = transferred.receive(edit transfer, fetch(transfer, leader))
+  expect patched == log_of("1a") and transferred == patched
 
   leader.commit(1)
   leader.compact(1, leader.snapshot)
