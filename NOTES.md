@@ -12,7 +12,8 @@ offset are the same up to there.
 3. A committed entry is never discarded. Such a plan is refused, and a refusal changes nothing.
 4. A snapshot is chosen only when the follower needs an entry that the leader no longer retains.
 5. Every entry that the follower loses and the leader never had is handed back, and no other.
-6. The exchange is short, and finds exactly the shared prefix, however much either log has compacted.
+6. The exchange is short, and finds exactly the shared prefix, however much either log has
+   compacted.
 7. A late or repeated message never makes a repair cut in the wrong place, and is never reported as
    unrelated logs.
 
@@ -42,10 +43,10 @@ And for a transfer, between related logs:
 17. Wherever it stops, whatever was lost, late or repeated, the follower has its old log or a prefix
     of the one that the leader planned from, and all of that one once it's finished.
 18. A follower never installs part of a snapshot, or a mix of two.
-19. The follower's log is untouched until the whole snapshot has come, or, if there's none, the first
-    entries. The abandoned entries are handed back then, once.
-20. Appends, commits and compactions on the leader don't disturb it while the leader has what's still
-    needed, and nor do the follower's commits and compactions of what it keeps.
+19. The follower's log is untouched until the whole snapshot has come, or, if there's none, the
+    first entries. The abandoned entries are handed back then, once.
+20. Appends, commits and compactions on the leader don't disturb it while the leader has what's
+    still needed, and nor do the follower's commits and compactions of what it keeps.
 21. Its whole time is linear in the data and the plan.
 
 ## Other rules
@@ -57,10 +58,12 @@ And for a transfer, between related logs:
 - A follower that's ahead of the leader is cut back to the leader's end, even if nothing conflicts.
 - Shared entries that a snapshot replaces aren't reported as abandoned.
 - An answer to any question but the current one is ignored.
-- A leader refuses a request as soon as it lacks the plan's last entry, even if it has the next piece.
-- A snapshot that's replaced at the same offset before its first piece is sent, or by the same bytes,
-  doesn't make a transfer stale.
+- A leader refuses a request as soon as it lacks the plan's last entry, even if it has the next
+  piece.
+- A snapshot that's replaced at the same offset before its first piece is sent, or by the same
+  bytes, doesn't make a transfer stale.
 - A piece that starts in the right place is taken whichever request it answers, even one with other
   limits. If it runs past the plan's end, it's refused as stale.
-- A piece that doesn't start in the right place is ignored even if the transfer is stale or finished.
+- A piece that doesn't start in the right place is ignored even if the transfer is stale or
+  finished.
 - A refused piece leaves the transfer as it was, so the right piece can still follow it.

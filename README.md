@@ -43,8 +43,8 @@ refusal, see the program in demo/main.stet.
 One question is enough if the leader has any entry from the follower's last epoch. If it missed n of
 the follower's epochs, there are at most 2 log2(n) + 2. Messages may be late or repeated, and the
 leader keeps no state for them. Messages and logs can be written as JSON or bytes. A plan says where
-each of the leader's epochs began, up to the catch-up, so it grows with the number of epochs, but
-not with the number of entries.
+each of the leader's epochs began, so it grows with the number of epochs, but not with the number of
+entries. A patch carries everything at once. For a large repair, use a transfer, as shown below.
 
 Planning or applying can fail with a `Refusal`, which changes nothing. `abandoned_by` refuses
 whatever `apply` would.
@@ -95,8 +95,140 @@ for it. So the safe order is:
 2. Fetch the snapshot, if the plan has one. If the leader has replaced it meanwhile, search again.
 3. `prepare`, and then take the steps.
 
-A catch-up can stop at any entry, and the next repair starts from there. The package doesn't see its
-pieces, so drop one that doesn't start at `follower.end()`, or that belongs to an earlier plan.
+A catch-up can stop at any entry, and the next repair starts from there. `prepare` doesn't see its
+pieces, so drop one that doesn't start at `follower.end()`, or that belongs to an earlier plan. A
+transfer keeps this order and checks the pieces for you.
+
+## A transfer, in pieces
+A transfer carries out a plan piece by piece: first the snapshot, and then the entries. Each request
+gives its own limits, which are at least 1, and a piece holds as much as its limit allows.
+
+```stet
+import json
+import logs/diverged { Replica, Transfer, plan_repair }
+
+fn main() {
+  var follower = Replica<Text>.new(), leader = Replica<Text>.new()
+  for value in ["a", "x"] { follower.append(1, value) }
+  leader.append(1, "a")
+  for value in ["b", "c", "d", "e"] { leader.append(2, value) }
+  leader.commit(2)
+  leader.compact(2, "0123456789")
+
+  // Between two servers, run a Search, and have the leader call Plan.new(leader.summary, fork).
+  plan = plan_repair(follower.summary, leader.summary)
+
+  // A plan with nothing to fetch is carried out at once, and hands back its abandoned entries here.
+  var (transfer, abandoned) = follower.start_transfer(plan)
+  while transfer.request(max_entries: 2, max_bytes: 4) is some(request) {
+    piece = leader.piece_for(request)
+    abandoned.append(follower.receive(edit transfer, piece))
+    Console.print("{transfer.bytes_left() else 0} bytes and {transfer.entries_left()} entries left")
+
+    // The follower can restart after any piece. Here it does so inside the snapshot.
+    if transfer.bytes_left() == 2 {
+      (saved_log, saved_transfer) = (json.encode(follower), json.encode(transfer))
+      follower = json.decode<Replica<Text>>(saved_log)
+      transfer = json.decode<Transfer>(saved_transfer)
+    }
+  }
+
+  for entry in abandoned { Console.print("abandoned {entry.value}") }
+}
+```
+
+    6 bytes and 3 entries left
+    2 bytes and 3 entries left
+    0 bytes and 3 entries left
+    0 bytes and 1 entries left
+    0 bytes and 0 entries left
+    abandoned x
+
+- **The follower's log is untouched** until the whole snapshot has come, or, if there's none, the
+  first entries. That piece truncates it, and hands back the abandoned entries. `bytes_left()` is
+  none until a snapshot's first piece has come, and `is_finished()` says when nothing is left.
+- **A request can be sent again,** and the leader keeps no state for it. A piece that doesn't start
+  where the follower has got to is ignored. One whose epochs aren't the plan's is `:stale`.
+- **The leader can append, commit and compact.** The transfer ends where its plan does. It's
+  `:stale` once the leader lacks something that's still needed, or has replaced the snapshot that's
+  being sent. Search again then, and the new repair builds on the entries that have come.
+- **The follower can commit and compact.** Committing an entry that's yet to be cut gets
+  `:would_discard_committed`, and any other change to its log makes the transfer `:stale`.
+
+**A leader that keeps replacing its snapshot can keep a slow follower from finishing,** since each
+new snapshot has to be fetched from its first byte. Compact less often than a transfer takes, and
+`keep` the entries that a follower has yet to fetch.
+
+Requests and pieces don't grow with the log. A million entries of 100 bytes, in 10,000 pieces, take
+about half a second. A `Replica` hashes its snapshot for the first piece and the last, so it may
+only notice at the last that it was replaced. The follower checks that hash before it installs
+anything.
+
+### What to save, and when
+Requests, pieces and transfers can be written as JSON or bytes.
+- **Save the log and the transfer together,** between pieces, in one atomic write. If you can't,
+  save the log first. A transfer that has fallen behind its log is refused as `:stale`, and a new
+  repair keeps the entries that have come.
+- **Save the abandoned entries with them, or before,** if you want them. They're handed back once.
+- **Save as often as you care to.** A restart goes on from the last save. A transfer holds its plan,
+  and a `Replica`'s also holds the snapshot's bytes so far, so saving after every piece is costly.
+- **Once it's finished,** save the log, and then drop the transfer.
+
+### With your own storage
+A `BareTransfer` works on summaries, and never sees a value or a snapshot's bytes. It tells the
+leader what to read, and the follower what to do.
+
+```stet
+import logs/diverged { BareTransfer, SnapshotId, Summary, plan_repair }
+
+fn main() {
+  var follower = Summary.new(), leader = Summary.new()
+  follower.append(1, count: 700)
+  leader.append(1, count: 500)
+  leader.append(2, count: 9500)
+  leader.commit(8000)
+  leader.compact(8000)
+  snapshot = SnapshotId { size: 100_000, tag: copy "the hash of its bytes".bytes }
+
+  var (transfer, actions) = BareTransfer.start(plan_repair(follower, leader), edit follower)
+  for action in actions { Console.print("follower: {action}") }
+  while transfer.request(max_entries: 1500, max_bytes: 65_536) is some(request) {
+    // The leader sends this, together with what it reads.
+    piece = request.answer(leader, snapshot)
+    match piece {
+      :snapshot(part) => Console.print("leader: read bytes {part.start}..{part.end}")
+      :entries(part) => Console.print("leader: read entries {part.start}..{part.end}")
+    }
+
+    // This updates the summary. There are no actions for a piece that's ignored.
+    for action in transfer.receive(piece, edit follower) { Console.print("follower: {action}") }
+  }
+}
+```
+
+    leader: read bytes 0..65536
+    follower: store bytes 0..65536
+    leader: read bytes 65536..100000
+    follower: store bytes 65536..100000
+    follower: truncate 500..700
+    follower: install a snapshot of 0..8000
+    leader: read entries 8000..9500
+    follower: append 8000..9500
+    leader: read entries 9500..10000
+    follower: append 9500..10000
+
+- **The tag has to change with the snapshot's bytes,** across servers and restarts, as a hash does.
+  Read the bytes from the very snapshot whose id you gave. A leader that has none can give any id.
+- **Before `receive`,** check that as many bytes or values came as `piece.range()` says. After it,
+  `follower.epoch_at` gives each new entry's epoch, so don't append them to the summary yourself.
+- **Store a snapshot's bytes apart from the log,** in a new place for each transfer. Drop any from
+  the action's `start` on before you write, since a piece may come again after a restart.
+- **Save the summary atomically with each truncation, installation and append.** Save the transfer
+  then too, or later, but never before the bytes that it has counted are safely stored. If an action
+  fails, go back to what was last saved.
+
+A `Transfer` only takes pieces from a `Replica`'s `piece_for`. A `BareTransfer` takes them from
+`request.answer`, which any leader can call with its summary.
 
 ## Seeding a cluster
 Every server starts from the same state. A repair only sends a snapshot in place of entries, so
@@ -107,8 +239,8 @@ To start from a backup, commit an entry on the leader, and compact past it, keep
 follower then gets that state when it's repaired. Do this before any follower has the entry, since
 one that has it needs no snapshot.
 
-A log that an earlier version saved with a state at offset 0 still opens, but that state isn't sent
-until you compact in this way.
+A log that an earlier version saved with a state at offset 0 still opens, and repairs followers, but
+that state isn't sent until you compact in this way.
 
 ## What it relies on
 - **Each epoch has one leader,** which never rewrites an entry.
@@ -153,6 +285,16 @@ For such logs, in an exchange with a leader whose log doesn't change meanwhile:
 - It takes one question if the leader saw the follower's last epoch, and at most 2 log2(n) + 2 if it
   missed n of them. That doesn't count a question that you send again.
 
+For such logs, in a transfer:
+- With a `Replica`, an undamaged piece from any leader, for any request, either leaves the
+  follower's log as it was or leaves a prefix of the one that the leader planned from. When the
+  transfer finishes, the logs match as they do after any repair. That holds whatever the follower
+  did between pieces. Any entries that are handed back are exactly those that the leader lacks.
+- With a `BareTransfer`, a summary that nothing else changes stays as it was until the cut, and from
+  then on has a prefix of the plan's epochs, and lacks just the entries that are left.
+- If the summary is in step like that, and the leader has what's still needed, the next piece is
+  taken, and is as large as its limit allows. That a `Replica` takes it too is only tested.
+
 For any logs and any message that can be read:
 - If `repair_from` succeeds, the two logs have the same end and epochs. A plan from `plan_repair`
   truncates every entry whose epoch the leader doesn't have at that offset.
@@ -160,6 +302,12 @@ For any logs and any message that can be read:
   has the end and the epochs that the leader had when it planned. So does one whose own storage is a
   list, once `prepare` has accepted the plan and all the steps are taken.
 - `abandoned_by` and `check` refuse exactly when `apply` and `prepare` do.
+- A transfer is refused at its start exactly when `check` would refuse its plan. It never finishes
+  while the follower's epochs differ from its plan's.
+- A piece that doesn't start where the follower has got to changes nothing. The cut is made once,
+  and the abandoned entries are handed back only then.
+- A snapshot is only installed when its pieces have followed each other from its first byte to its
+  last, all with the same size and tag.
 - No call takes back a commit, or changes a committed entry's epoch, or its value while a `Replica`
   retains it.
 - If a leader accepts a state by `compact`, keeping no entries, a new follower gets it by
@@ -168,21 +316,28 @@ For any logs and any message that can be read:
 - If a patch is applied twice in a row, the second is refused or has no steps.
 - No call panics, short of running out of memory.
 
-The rules are stated in core/rules.stet, proved.stet and core/question_bound.stet. They're proved
-for a `Replica` of Int, or of Text in proved.stet, and the code never looks inside a value.
+The rules are stated in core/rules.stet, proved.stet, core/question_bound.stet and on the calls of a
+transfer. They're proved for a `Replica` of Int, or of Text in proved.stet, and the code never looks
+inside a value.
 
 **Only tested:** the offsets and epochs that a refusal names, the text that's shown for steps and
 failures, and that messages read back from JSON and bytes. That two servers refuse the same
 unrelated logs as one is tested on every pair of short logs. A simulated cluster compares repairs
 with a plain model, on replicas and on storage of its own, while messages are lost, late and
-repeated, leaders change and catch-ups are interrupted. A script releases programs that import the
-package, including the two examples above.
+repeated, leaders change and catch-ups are interrupted. Another simulation does that for transfers,
+with restarts, replaced snapshots and a follower that commits and compacts, and checks which refusal
+each gets, and what a `BareTransfer`'s actions do to the storage. Scripts time large transfers and
+measure their messages, and release programs that import the package, including the four examples
+above.
 
-**Checked at run time:** a log, a `Fork`, a `Plan` or a `Patch` is rejected when it's read if its
-offsets or epochs contradict each other, and so is an empty run, or an `Answer` that ends outside
-its run. The follower refuses a plan whose epochs differ from its own before the fork. Passing a
-negative number as an `Offset` panics in the caller.
+**Checked at run time:** a log, a `Fork`, a `Plan`, a `Patch`, a request, a piece or a transfer is
+rejected when it's read if its offsets, sizes or epochs contradict each other, and so is an empty
+run, or an `Answer` that ends outside its run. The follower refuses a plan whose epochs differ from
+its own before the fork. That a `Replica` never installs a mix of two snapshots is checked on every
+transfer, by SHA-256. With your own storage, it rests on your tags. Passing a negative number as an
+`Offset`, or less than 1 as a `Limit`, panics in the caller.
 
 **Not checked:** messages have no checksum, so damage that leaves one consistent goes unnoticed, as
-does any change to a value or to a snapshot's bytes. A `Refusal` is only a report, and its offsets
-aren't compared when it's read. Your own storage, and what survives a crash, are up to you.
+does any change to a value, or to a snapshot's bytes outside a `Replica`'s transfer. A `Refusal` is
+only a report, and its offsets aren't compared when it's read. Your own storage, and what survives a
+crash, are up to you.
