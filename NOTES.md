@@ -44,17 +44,29 @@ And for a transfer, between related logs:
     of the one that the leader planned from, and all of that one once it's finished.
 18. A follower never installs part of a snapshot, or a mix of two.
 19. The follower's log is untouched until the whole snapshot has come, or, if there's none, the
-    first entries. The abandoned entries are handed back then, once.
+    first entries, though its commit mark may rise. The abandoned entries are handed back then, once.
 20. Appends, commits and compactions on the leader don't disturb it while the leader has what's
     still needed, and nor do the follower's commits and compactions of what it keeps.
 21. Its whole time is linear in the data and the plan.
 
+And for the commit mark, with any logs:
+
+22. After a whole patch, the follower's mark is the higher of its old one and the plan's. After a
+    finished transfer, it's at least that.
+23. A mark never goes back, and a repair never raises it above every mark that the follower was sent.
+24. A repair only commits entries that have the plan's epochs, so never one that it has yet to cut.
+25. A message that's refused or ignored passes no mark on, and nor does a plan that's only checked or
+    looked at.
+
 ## Other rules
-- A commit mark never goes back. An earlier one is ignored, and one past the log's end is an error.
+- `commit` ignores an earlier mark, and one past the log's end is an error.
 - Only committed entries can be compacted, and a snapshot can't be older than the one before it.
 - A refused compaction names the offsets that are allowed, the lowest of which is at least 1. If
   nothing is committed yet, its text says that instead.
-- A repair doesn't pass on the leader's commit mark, but a snapshot's entries count as committed.
+- A transfer doesn't remember a piece's mark. If that was past the follower's entries, a later piece
+  with a lower mark doesn't make up the difference.
+- If the follower's log is swapped for an unrelated one during a transfer, a piece may be taken before
+  the transfer is refused. It leaves the mark alone if it would commit an entry that the plan lacks.
 - A follower that's ahead of the leader is cut back to the leader's end, even if nothing conflicts.
 - Shared entries that a snapshot replaces aren't reported as abandoned.
 - An answer to any question but the current one is ignored.
