@@ -57,9 +57,13 @@ pub type Plan {
   // The history of the entries that the leader has to send, counted from the first of them.
   pub readonly catch_up: History,
   pub readonly leader_end: Offset,
+  // The leader's commit mark, as it was when the plan was made.
+  pub readonly leader_committed: Offset,
 }
   claim @fork.committed <= @fork.shared <= @leader_end
   claim if @snapshot is some(history) { @fork.shared < history.end() <= @leader_end }
+  // A snapshot holds only committed entries.
+  claim (@snapshot?.end() else 0) <= @leader_committed <= @leader_end
   claim @kept.end() == if @snapshot is none { @fork.shared } else { 0 }
   claim @fork.is_confirmed_by(@snapshot else @kept)
   claim @catch_up.end() == @leader_end - (@snapshot else @kept).end()
@@ -126,6 +130,7 @@ pub fn Plan.new(leader: Summary, fork: Fork) -> Plan fails Refusal {
     kept: if needs_snapshot { History.new() } else { leader.history.prefix(from) },
     catch_up: leader.history.slice(from, leader.end()),
     leader_end: leader.end(),
+    leader_committed: leader.committed,
   }
 }
 
@@ -275,9 +280,11 @@ pub spec fn Plan.has_prefix(self, log: History) -> Bool {
     and every offset in 0..log.end() { log.epoch_at(offset) == @epoch_at(offset) }
 }
 
-// The plan has this leader's epochs, asks only for what it has, and ends where its log does.
+// The plan has this leader's epochs and its commit mark, asks only for what it has, and ends where
+// its log does.
 pub spec fn Plan.is_from(self, leader: Summary) -> Bool {
   @leader_end == leader.end()
+    and @leader_committed == leader.committed
     and leader.retained_from <= @catch_up_from()
     and (@snapshot is none or @catch_up_from() == leader.snapshot_end)
     and every offset in 0..@leader_end { @epoch_at(offset) == leader.epoch_at(offset) }

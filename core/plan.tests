@@ -99,6 +99,12 @@ test "a plan has the epoch of each of the leader's entries" {
   for offset in -1..=5 { expect plan.epoch_at(offset) == leader.epoch_at(offset) }
 }
 
+test "a plan has the leader's commit mark, even if the follower's is higher" {
+  mark = each(0..=4)
+  plan = plan_for(summary_of([1, 1], committed: 2), summary_of([1, 1, 2, 2], committed: mark))
+  expect plan.leader_committed == mark
+}
+
 test "a refusal is shown in words" {
   expect "{Refusal.stale}" == "a log has changed since the search began"
   expect "{Refusal.unrelated_logs(2)}" == "the logs disagree on what comes before epoch 2"

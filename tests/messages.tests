@@ -68,6 +68,13 @@ test "a plan that would discard a committed entry can't even be read" {
   expect json.try_decode<Plan>(text.replace(`"committed":1`, `"committed":2`)) is none
 }
 
+test "a plan is read only if its mark is between its snapshot's end and the leader's" {
+  mark = each(-1..=5)
+  text =
+    json.encode(sample_patch().plan).replace(`"leader_committed":2`, "\"leader_committed\":{mark}")
+  expect (json.try_decode<Plan>(text) is not none) == (2 <= mark <= 4)
+}
+
 test "a patch that doesn't fit its plan is rejected" {
   (good, bad) = each(
     (`"leader_end":4`, `"leader_end":5`),
