@@ -29,12 +29,16 @@ pub data SnapshotPart {
   id: SnapshotId,
   start: Offset,
   end: Offset,
-} where snapshot_end > 0 and start <= end <= id.size and (start < end or id.size == 0)
+  sender_committed: Offset,
+}
+  where 0 < snapshot_end <= sender_committed
+    and start <= end <= id.size
+    and (start < end or id.size == 0)
 
 internal fn SnapshotPart.is_last(self) -> Bool { @end == @id.size }
 
 // The entries in start..end. `epochs` is their history, counted from the first of them.
-pub data EntriesPart { start: Offset, end: Offset, epochs: History }
+pub data EntriesPart { start: Offset, end: Offset, epochs: History, sender_committed: Offset }
   where start < end and epochs.end() == end - start
 
 // A piece without its bytes or values, which a server with its own storage sends beside it.
@@ -47,6 +51,14 @@ pub fn BarePiece.range(self) -> (Offset, Offset) {
   match self {
     :snapshot(part) => (part.start, part.end)
     :entries(part) => (part.start, part.end)
+  }
+}
+
+// The sender's commit mark, as it was when the piece was made. It may be past the plan's end.
+pub fn BarePiece.sender_committed(self) -> Offset {
+  match self {
+    :snapshot(part) => part.sender_committed
+    :entries(part) => part.sender_committed
   }
 }
 
@@ -68,7 +80,7 @@ pub Request is Json, Bytes
 // Says what the leader has to read and send. `snapshot` describes the one that it has now. The
 // leader keeps no state for a transfer, so a request can be sent again if its piece is lost.
 pub fn Request.answer(self, leader: Summary, snapshot: SnapshotId) -> BarePiece fails Refusal {
-  claim if fails { fails :stale }
+  claim if fails { fails :stale } else { result.sender_committed() == leader.committed }
   claim if succeeds and result is :entries(part) {
     leader.retained_from <= part.start
       and part.end <= leader.end()
@@ -79,6 +91,7 @@ pub fn Request.answer(self, leader: Summary, snapshot: SnapshotId) -> BarePiece 
 
   if leader.epoch_at(@plan_end - 1) != @last_epoch { fail :stale }
 
+  sender_committed = leader.committed
   match @position {
     :snapshot(snapshot_end, arrived) => {
       if leader.snapshot_end != snapshot_end { fail :stale }
@@ -86,12 +99,20 @@ pub fn Request.answer(self, leader: Summary, snapshot: SnapshotId) -> BarePiece 
       last_epoch = leader.epoch_at(snapshot_end - 1) else fail :stale
       start = arrived?.count else 0
       end = start + min(@limit, snapshot.size - start)
-      :snapshot(SnapshotPart { snapshot_end, last_epoch, id: snapshot, start, end })
+      :snapshot(SnapshotPart {
+        snapshot_end,
+        last_epoch,
+        id: snapshot,
+        start,
+        end,
+        sender_committed,
+      })
     }
     :entries(start) => {
       if start < leader.retained_from { fail :stale }
       end = start + min(@limit, @plan_end - start)
-      :entries(EntriesPart { start, end, epochs: leader.history.slice(start, end) })
+      epochs = leader.history.slice(start, end)
+      :entries(EntriesPart { start, end, epochs, sender_committed })
     }
   }
 }

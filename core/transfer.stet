@@ -29,6 +29,9 @@ pub Piece<T: Bytes<For>> is Bytes
 // The start and the end of the piece's bytes in their snapshot, or of its entries in their log.
 pub fn Piece.range(self) -> (Offset, Offset) { @bare.range() }
 
+// The sender's commit mark, as it was when the piece was made. It may be past the plan's end.
+pub fn Piece.sender_committed(self) -> Offset { @bare.sender_committed() }
+
 // The follower's side of a transfer. It holds the bytes of a snapshot until they've all come.
 pub type Transfer { internal readonly bare: BareTransfer, internal readonly bytes: List<u8> }
   claim @bytes.size == @bare.stored_count()

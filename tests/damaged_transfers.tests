@@ -31,6 +31,8 @@ test "a piece whose offsets or epochs contradict each other is rejected, bare or
     (1, `"start":4`, `"start":8`),
     (1, `"start":4`, `"start":9`),
     (1, `"snapshot_end":4`, `"snapshot_end":0`),
+    (1, `"sender_committed":4`, `"sender_committed":3`),
+    (3, `"sender_committed":4`, `"sender_committed":-1`),
     (3, `"start":4`, `"start":3`),
     (3, `"start":0`, `"start":1`),
     (
