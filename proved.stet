@@ -84,7 +84,8 @@ pub fn start_at_any_fork(
   spec before = old follower
 
   claim if succeeds { result.0.plan().is_from(leader.summary) }
-  claim if fails or not result.0.is_finished() { identical(follower, before) }
+  claim if fails { identical(follower, before) }
+  claim if succeeds and not result.0.is_finished() { rules.is_untouched(before, follower) }
   claim if succeeds and result.0.is_finished() { rules.epochs_match(follower, leader) }
   claim if succeeds and result.0.is_finished() and rules.are_from_one_cluster(before, leader) {
     rules.logs_match(follower, leader) and rules.are_the_unshared(result.1, before, leader)
@@ -116,7 +117,7 @@ pub fn receive_any_piece(
   claim if was_unfinished and transfer.is_finished() { rules.epochs_match(follower, planned) }
 
   claim if is_one_cluster {
-    identical(follower, before) or rules.is_prefix(follower, planned)
+    rules.is_untouched(before, follower) or rules.is_prefix(follower, planned)
   }
 
   claim if is_one_cluster and was_unfinished and transfer.is_finished() {

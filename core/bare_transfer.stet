@@ -7,7 +7,7 @@ import ./plan { Plan, Refusal }
 import ./request {
   Arrived, BarePiece, EntriesPart, Limit, Position, Request, SnapshotId, SnapshotPart,
 }
-import ./summary { Summary, keeps_committed }
+import ./summary { Summary, is_same_log, keeps_committed }
 
 // What the follower has to do to its storage.
 pub type Action =
@@ -44,7 +44,8 @@ pub type BareTransfer { pub readonly plan: Plan, internal readonly position: Pos
 pub BareTransfer is Json, Bytes
 
 // Refuses whatever `Plan.check` would. A plan with nothing to fetch is carried out at once, and
-// only then can there be an action.
+// only then can there be an action. The follower's commit mark rises to the plan's, as far as the
+// fork.
 pub fn BareTransfer.start(take plan: Plan, edit follower: Summary) -> (BareTransfer, List<Action>)
     fails Refusal {
   claim succeeds == (old plan).fits(old follower)
@@ -56,14 +57,20 @@ pub fn BareTransfer.start(take plan: Plan, edit follower: Summary) -> (BareTrans
     result.0.is_finished() == (result.0.plan.leader_end == result.0.plan.fork.shared)
   }
 
-  claim if fails or not result.0.is_finished() { follower == old follower }
+  claim if fails { follower == old follower }
+  claim if succeeds and not result.0.is_finished() { is_same_log(old follower, follower) }
   claim keeps_committed(old follower, follower)
+  claim if succeeds {
+    mark = min((old plan).leader_committed, (old plan).fork.shared)
+    follower.committed == max((old follower).committed, mark)
+  }
 
   plan.check(follower)
   from = plan.catch_up_from()
   position: Position = if plan.snapshot is none { :entries(from) } else { :snapshot(from, none) }
   transfer = BareTransfer { plan, position }
   actions = if transfer.is_finished() { cut(transfer.plan, edit follower) } else { [] }
+  follower.raise_mark(min(transfer.plan.leader_committed, transfer.shared_end()))
   (transfer, actions)
 }
 
@@ -104,6 +111,11 @@ internal fn BareTransfer.has_cut(self) -> Bool {
   @position is :entries(start) and (start > @plan.fork.shared or @is_finished())
 }
 
+// The follower has the leader's entries before this offset. Any others are yet to be cut.
+internal fn BareTransfer.shared_end(self) -> Offset {
+  if @position is :entries(start) { start } else { @plan.fork.shared }
+}
+
 // Whether a piece starts where the follower has got to.
 internal fn BareTransfer.awaits(self, piece: BarePiece) -> Bool {
   match piece {
@@ -114,7 +126,9 @@ internal fn BareTransfer.awaits(self, piece: BarePiece) -> Bool {
 
 // Checks a piece, records it in the follower's summary, and returns the actions to take, in order.
 // There are none for a piece that doesn't start where the follower has got to, since networks delay
-// and repeat them. A refusal changes nothing.
+// and repeat them. A refusal changes nothing. A piece that's taken raises the follower's commit
+// mark to its own or the plan's, whichever is higher, as far as the follower has the leader's
+// entries.
 pub fn BareTransfer.receive(edit self, piece: BarePiece, edit follower: Summary) -> List<Action>
     fails Refusal {
   spec before = old follower
@@ -125,9 +139,11 @@ pub fn BareTransfer.receive(edit self, piece: BarePiece, edit follower: Summary)
   claim if not is_taken { self == old self and follower == before }
   claim never fails :unrelated_logs(_)
 
-  // Whatever the piece is, it spares what's committed, and nothing changes before the cut.
+  // Whatever the piece is, it spares what's committed, and only the mark changes before the cut.
   claim keeps_committed(before, follower)
-  claim if not @has_cut() { follower == before }
+  claim if not @has_cut() { is_same_log(before, follower) }
+
+  claim if is_taken { @has_passed_mark(piece, before, follower) }
 
   // The cut is made once, and that's the only time that the storage is told to truncate.
   claim if (old self).has_cut() { @has_cut() }
@@ -160,10 +176,20 @@ pub fn BareTransfer.receive(edit self, piece: BarePiece, edit follower: Summary)
   }
 
   if not @awaits(piece) { return [] }
-  match piece {
+  earlier_end = @shared_end()
+  actions = match piece {
     :snapshot(part) => @receive_bytes(part, edit follower)
     :entries(part) => @receive_entries(part, edit follower)
   }
+
+  // The log may have become an unrelated one since the last piece, and a commit can't be taken
+  // back. So the earlier entries are compared with the plan as the mark passes them.
+  mark = min(max(@plan.leader_committed, piece.sender_committed()), @shared_end())
+  if @plan.agrees_with(follower.history, follower.committed, min(mark, earlier_end)) {
+    follower.raise_mark(mark)
+  }
+
+  actions
 }
 
 fn BareTransfer.receive_bytes(edit self, part: SnapshotPart, edit follower: Summary) -> List<Action>
@@ -241,6 +267,22 @@ fn cut(plan: Plan, edit follower: Summary) -> List<Action> fails Refusal {
 pub spec fn BareTransfer.is_in_step_with(self, follower: Summary) -> Bool {
   if not @has_cut() { return @plan.fits(follower) }
   @plan.has_prefix(follower.history) and follower.end() + @entries_left() == @plan.leader_end
+}
+
+// What the piece that this transfer has just taken did to the follower's commit mark. If the log is
+// in step, the mark rose as far as it could. In any log, it rose no further, and only over entries
+// that have the plan's epochs.
+pub spec fn BareTransfer.has_passed_mark(
+  self,
+  piece: BarePiece,
+  before: Summary,
+  after: Summary,
+) -> Bool {
+  sent = max(@plan.leader_committed, piece.sender_committed())
+  kept_end = if @has_cut() { after.end() } else { @plan.fork.shared }
+  highest = max(before.committed, min(sent, kept_end))
+  (if @is_in_step_with(after) { after.committed == highest } else { after.committed <= highest })
+    and every offset in before.committed..after.committed { @plan.shares(after.history, offset) }
 }
 
 // The leader has every epoch of the plan, and the snapshot or the entries that come next.

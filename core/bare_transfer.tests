@@ -27,7 +27,7 @@ test "a transfer says what to store, cut, install and append" {
   leader = summary_of([1, 2, 2, 2, 3, 4], compacted: 3)
   var transfer = transfer_for(follower, leader)
   expect transfer.advance(edit follower, leader) == "store bytes 0..4"
-  expect follower == summary_of([1, 1, 1])
+  expect follower == summary_of([1, 1, 1], committed: 1)
   expect transfer.advance(edit follower, leader)
     == "store bytes 4..6, truncate 1..3, install a snapshot of 0..3"
   expect transfer.advance(edit follower, leader) == "append 3..5"

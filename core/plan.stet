@@ -177,6 +177,31 @@ internal fn Plan.epoch_at(self, offset: Int) -> Epoch? {
   }
 }
 
+// An offset up to which the leader's entries have the same epoch as this one.
+fn Plan.run_end(self, offset: Offset) -> Offset? {
+  from = @catch_up_from()
+  if offset < from { return @history_before_catch_up().run_at(offset)?.end }
+  @catch_up.run_at(offset - from).map(run => from + run.end)
+}
+
+// Whether a log has the leader's epochs in start..end. It only goes through the epochs there.
+internal fn Plan.agrees_with(self, log: History, start: Offset, end: Offset) -> Bool {
+  claim result == every offset in start..end { @shares(log, offset) }
+
+  var checked = start
+  while checked < end {
+    invariant checked >= start and every offset in start..checked { @shares(log, offset) }
+    decreases end - checked
+
+    run = log.run_at(checked) else return false
+    if @epoch_at(checked) != run.epoch { return false }
+    own_end = @run_end(checked) else return false
+    checked = min(run.end, own_end)
+  }
+
+  true
+}
+
 // Whether the catch-up has entries with this history, from `start` on.
 internal fn Plan.has_entries(self, start: Offset, entries: History) -> Bool {
   require @catch_up_from() <= start
@@ -238,16 +263,18 @@ internal fn Plan.check_fork(self, follower: Summary) fails Refusal {
   protect_committed(@fork.shared, follower.committed)
 }
 
-// Checks the plan, and records its truncation and its snapshot in the follower's summary. The
-// catch-up is left to ordinary appends, so that the entries can arrive a few at a time.
+// Checks the plan, and records its truncation and its snapshot in the follower's summary, whose
+// commit mark rises to the plan's, as far as the log then goes. The catch-up is left to ordinary
+// appends and commits, so that the entries can arrive a few at a time.
 pub fn Plan.prepare(self, edit follower: Summary) fails Refusal {
   spec before = old follower
 
   claim succeeds == @fits(before)
   claim if fails { follower == before } else { follower.end() == @catch_up_from() }
 
-  // A repair takes back no commit, and adds none but a snapshot's.
-  claim follower.committed == max(before.committed, follower.snapshot_end)
+  claim if succeeds {
+    follower.committed == max(before.committed, min(@leader_committed, follower.end()))
+  }
 
   // Whoever made the plan, and whatever happened to it on the way, it spares what's committed.
   claim keeps_committed(before, follower)
@@ -263,6 +290,8 @@ pub fn Plan.prepare(self, edit follower: Summary) fails Refusal {
   } else {
     follower.truncate(@fork.shared)
   }
+
+  follower.raise_mark(@leader_committed)
 }
 
 // The plan was made for this log, agrees with it before the fork, and cuts nothing committed.
@@ -272,6 +301,11 @@ pub spec fn Plan.fits(self, follower: Summary) -> Bool {
     and every offset in 0..@fork.shared {
       follower.epoch_at(offset) == @history_before_catch_up().epoch_at(offset)
     }
+}
+
+// The log has an entry at this offset, with the epoch that the plan gives it.
+pub spec fn Plan.shares(self, log: History, offset: Int) -> Bool {
+  log.epoch_at(offset) is some(epoch) and @epoch_at(offset) == epoch
 }
 
 // The leader's log, as it was when the plan was made, has all of this log's epochs.

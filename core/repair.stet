@@ -49,7 +49,7 @@ pub fn Replica.abandoned_by(self, plan: Plan) -> [Entry<T>] fails Refusal {
   @entries.last_items(plan.abandoned_count())
 }
 
-// Carries out the whole of the patch's plan, or none of it.
+// Carries out the whole of the patch's plan, or none of it. The commit mark rises to the plan's.
 pub fn Replica.apply(edit self, patch: Patch<T>) -> Repair<T> fails Refusal {
   claim succeeds == patch.plan.fits(old @summary)
   claim if fails { identical(self, old self) } else { @summary.end() == patch.plan.leader_end }
@@ -70,8 +70,9 @@ pub fn Replica.apply(edit self, patch: Patch<T>) -> Repair<T> fails Refusal {
     }
   }
 
-  // A repair takes back no commit, and adds none but a snapshot's.
-  claim @summary.committed == max(old @summary.committed, @summary.snapshot_end)
+  claim if succeeds {
+    @summary.committed == max(old @summary.committed, patch.plan.leader_committed)
+  }
 
   abandoned = copy @abandoned_by(patch.plan)
   patch.plan.prepare(edit @summary)
@@ -80,6 +81,7 @@ pub fn Replica.apply(edit self, patch: Patch<T>) -> Repair<T> fails Refusal {
 
   @summary.extend(patch.plan.catch_up)
   @entries.extend(patch.entries)
+  @summary.raise_mark(patch.plan.leader_committed)
   Repair { plan: patch.plan, abandoned }
 }
 
@@ -94,6 +96,9 @@ pub fn Replica.repair_from(edit self, leader: Replica<T>) -> Repair<T> fails Ref
 
   // For any logs at all, it doesn't report success while their epochs differ.
   claim if succeeds { rules.epochs_match(self, leader) }
+  claim if succeeds {
+    @summary.committed == max(before.summary.committed, leader.summary.committed)
+  }
 
   claim if is_one_cluster and succeeds { rules.logs_match(self, leader) }
   claim if is_one_cluster and succeeds { rules.keeps_what_it_can(before, self, leader) }

@@ -5,7 +5,7 @@ import ./fork { agree_at, are_related }
 import ./history { Offset }
 import ./plan { Step }
 import ./replica { Entry, Replica }
-import ./summary { Summary }
+import ./summary { Summary, is_same_log }
 
 pub spec fn share<T: Owned + Copy>(a: Replica<T>, b: Replica<T>, offset: Offset) -> Bool {
   agree_at(a.summary.history, b.summary.history, offset)
@@ -30,6 +30,13 @@ pub spec fn logs_match<T: Owned + Copy>(a: Replica<T>, b: Replica<T>) -> Bool {
     and every offset in max(a.summary.retained_from, b.summary.retained_from)..a.summary.end() {
       identical(a.get(offset), b.get(offset))
     }
+}
+
+// The entries and the snapshot are as they were, though the commit mark may not be.
+pub spec fn is_untouched<T: Owned + Copy>(before: Replica<T>, after: Replica<T>) -> Bool {
+  is_same_log(before.summary, after.summary)
+    and after.snapshot == before.snapshot
+    and identical(after.entries, before.entries)
 }
 
 // The follower has some of the leader's log, from its start, and nothing else.

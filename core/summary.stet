@@ -26,6 +26,13 @@ pub spec fn keeps_committed(before: Summary, after: Summary) -> Bool {
     and every offset in 0..before.committed { after.epoch_at(offset) == before.epoch_at(offset) }
 }
 
+// Nothing differs, unless it's the commit mark.
+pub spec fn is_same_log(before: Summary, after: Summary) -> Bool {
+  after.history == before.history
+    and after.retained_from == before.retained_from
+    and after.snapshot_end == before.snapshot_end
+}
+
 // An offset wasn't between `lowest` and `highest`, which are both allowed. Until an entry is
 // committed, no offset is allowed for a compaction, and then `lowest` is the greater.
 pub data OutOfRange { offset: Offset, lowest: Offset, highest: Offset }
@@ -101,6 +108,11 @@ internal fn Summary.extend(edit self, entries: History) {
   }
 
   @history.extend(entries)
+}
+
+// Raises the commit mark to another server's, as far as this log goes.
+internal fn Summary.raise_mark(edit self, mark: Offset) {
+  @committed = max(@committed, min(mark, @end()))
 }
 
 // Drops the entries from `end` on.

@@ -51,13 +51,19 @@ pub fn Transfer.request(self, max_entries: Limit, max_bytes: Limit) -> Request? 
 }
 
 // Refuses whatever `abandoned_by` would. A plan with nothing to fetch is carried out at once, and
-// only then are any abandoned entries returned with the transfer.
+// only then are any abandoned entries returned with the transfer. The commit mark rises to the
+// plan's, as far as the fork.
 pub fn Replica.start_transfer(edit self, take plan: Plan) -> (Transfer, List<Entry<T>>)
     fails Refusal {
   spec shared = (old plan).fork.shared
 
   claim succeeds == (old plan).fits(old @summary)
-  claim if fails or not result.0.is_finished() { identical(self, old self) }
+  claim if fails { identical(self, old self) }
+  claim if succeeds and not result.0.is_finished() { rules.is_untouched(old self, self) }
+  claim if succeeds {
+    @summary.committed == max(old @summary.committed, min((old plan).leader_committed, shared))
+  }
+
   claim if succeeds {
     result.0.plan() == old plan and result.0.is_finished() == (shared == (old plan).leader_end)
   }
@@ -96,7 +102,9 @@ pub fn Replica.piece_for(self, request: Request) -> Piece<T> fails Refusal {
 }
 
 // Returns the abandoned entries, if this is the piece that cuts them. A piece that doesn't start
-// where the follower has got to is ignored, and a refusal changes nothing.
+// where the follower has got to is ignored, and a refusal changes nothing. A piece that's taken
+// raises the commit mark to its own or the plan's, whichever is higher, as far as this log has the
+// leader's entries.
 pub fn Replica.receive(edit self, edit transfer: Transfer, piece: Piece<T>) -> List<Entry<T>>
     fails Refusal {
   spec before = old self
@@ -107,7 +115,10 @@ pub fn Replica.receive(edit self, edit transfer: Transfer, piece: Piece<T>) -> L
   claim transfer.plan() == plan
   claim if not (old transfer).bare.awaits(piece.bare) { succeeds }
   claim if not is_taken { identical(self, before) and transfer == old transfer }
-  claim if not transfer.bare.has_cut() { identical(self, before) }
+  claim if not transfer.bare.has_cut() { rules.is_untouched(before, self) }
+  claim if is_taken {
+    transfer.bare.has_passed_mark(piece.bare, before.summary, @summary)
+  }
 
   // The abandoned entries are handed back by the piece that cuts them, and by no other.
   claim if succeeds and not (was_uncut and transfer.bare.has_cut()) { result.is_empty() }

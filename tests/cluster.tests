@@ -263,15 +263,16 @@ fn Cluster.check_repair(edit self, id: ServerId, before: Server, leader: Server,
 
   (old_log, new_log) = (before.log.summary(), @servers[id].log.summary())
   if needs_snapshot {
-    expect new_log.committed == leader.log.summary().snapshot_end
+    expect new_log.snapshot_end == leader.log.summary().snapshot_end
   } else {
-    expect new_log.retained_from == old_log.retained_from and new_log.committed == old_log.committed
+    expect new_log.retained_from == old_log.retained_from
   }
 
   // After each event, every log is compared with its model. So the follower matches the leader,
   // once the awaited entries have been appended.
   arrived = leader.model.size - awaited.size
   expect arrived >= shared and awaited == leader.model[arrived..]
+  expect new_log.committed == max(old_log.committed, min(leader.log.summary().committed, arrived))
   @servers[id].model = leader.model[..arrived]
   @servers[id].awaited = awaited
 

@@ -1,9 +1,10 @@
-import diverged { Epoch, Replica, plan_repair }
+import diverged { Epoch, Offset, Replica, plan_repair }
 
 // Each word is an epoch's digit followed by a value, as in "1a 1b 2c".
-pub fn log_of(words: Str) -> Replica<Text> {
+pub fn log_of(words: Str, committed: Offset = 0) -> Replica<Text> {
   var log = Replica<Text>.new()
   for word in words.words() { log.append(Epoch(word[0] - '0'), word[1..]) }
+  log.commit(committed)
   log
 }
 

@@ -41,7 +41,7 @@ test "a snapshot that's replaced and then put back isn't mixed with the other" {
   _ = follower.receive(edit transfer, fetch(transfer, leader))
   _ = follower.receive(edit transfer, fetch(transfer, meanwhile))
   expect follower.receive(edit transfer, fetch(transfer, leader)) fails :stale
-  expect follower == log_of("1a 1x")
+  expect follower == log_of("1a 1x", committed: 1)
 }
 
 test "a replaced snapshot is stale even if it only differs in the bytes that have come" {

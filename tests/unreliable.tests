@@ -40,6 +40,7 @@ type Server { log: Log, model: Model = [], epoch: Epoch }
 // What a transfer should know.
 type Expected {
   planned: Model,
+  planned_mark: Int,
   shared: Int,
   // The end of the snapshot, until it's installed, and the state that each of its pieces came from.
   snapshot_end: Int?,
@@ -153,7 +154,9 @@ fn World.start(edit self) {
   shared = common_prefix(@follower.model, @leader.model)
   leader = @leader.log.summary()
   plan = plan_repair(@follower.log.summary(), leader) catch _ { return }
+  committed = @follower.log.summary().committed
   (download, abandoned) = @follower.log.start_transfer(plan)
+  expect @follower.log.summary().committed == max(committed, min(leader.committed, shared))
 
   has_cut = shared == @leader.model.size
   expect abandoned == if has_cut { @follower.model[shared..] } else { [] }
@@ -161,7 +164,14 @@ fn World.start(edit self) {
   snapshot_end: Int? = if shared < leader.retained_from { leader.snapshot_end } else { none }
   @transfer = (
     download,
-    Expected { planned: @leader.model, shared, snapshot_end, left: @follower.model, has_cut },
+    Expected {
+      planned: @leader.model,
+      planned_mark: leader.committed,
+      shared,
+      snapshot_end,
+      left: @follower.model,
+      has_cut,
+    },
   )
 }
 
@@ -253,8 +263,9 @@ fn World.deliver(edit self, piece: Answered) {
   }
 
   expect abandoned == if expected.has_cut { [] } else { @follower.model[expected.shared..] }
-  expect @follower.log.summary().committed == (expected.snapshot_end else committed)
   @follower.model = expected.planned[..expected.snapshot_end else end]
+  mark = max(expected.planned_mark, piece.sender.log.summary().committed)
+  expect @follower.log.summary().committed == max(committed, min(mark, @follower.model.size))
   (expected.left, expected.snapshot_end, expected.has_cut) = (@follower.model, none, true)
   if expected.status().is_finished { @outcomes.add(:finished) }
 }
