@@ -98,3 +98,23 @@ test "a log that has changed after the cut never finishes the transfer" {
   expect transfer.advance(edit follower, leader) fails :stale
   expect follower == before
 }
+
+test "a piece of a snapshot raises the mark of a log that was saved before the start" {
+  var follower = summary_of([1, 1])
+  leader = summary_of([1, 2], compacted: 2)
+  var transfer = transfer_for(follower, leader)
+  expect transfer.advance(edit follower, leader) == "store bytes 0..4"
+  expect follower == summary_of([1, 1], committed: 1)
+}
+
+test "no piece commits an entry that the leader lacks, even if the log has become unrelated" {
+  var follower = summary_of([1]), leader = summary_of([1, 2, 3, 3, 3, 3])
+  var transfer = transfer_for(follower, leader)
+  expect transfer.advance(edit follower, leader) == "append 1..3"
+
+  follower = summary_of([1, 1, 3])
+  leader.commit(6)
+  expect transfer.advance(edit follower, leader) == "append 3..5"
+  expect transfer.advance(edit follower, leader) fails :stale
+  expect follower.committed == 0
+}

@@ -25,11 +25,11 @@ fn exchange(follower: Summary, leader: Summary) -> Exchange {
   }
 }
 
-fn fetch_plan(follower: Summary, leader: Summary) -> Plan {
+pub fn fetch_plan(follower: Summary, leader: Summary) -> Plan {
   sent(Plan.new(leader, exchange(follower, leader).fork))
 }
 
-fn fetch_patch(follower: Replica<Text>, leader: Replica<Text>) -> Patch<Text> {
+pub fn fetch_patch(follower: Replica<Text>, leader: Replica<Text>) -> Patch<Text> {
   sent(leader.patch_for(exchange(follower.summary, leader.summary).fork))
 }
 
