@@ -50,15 +50,34 @@ fn check_bare_transfer(take follower: Summary, leader: Summary) {
   if follower != leader { panic("the summaries don't match") }
 }
 
+// The leader commits one more entry before each piece, so the mark trails far behind the catch-up.
+fn check_trailing_mark(take follower: Summary, take leader: Summary) {
+  started = Clock.monotonic()
+  var (transfer, _) = BareTransfer.start(plan_repair(follower, leader), edit follower)
+  no_snapshot = SnapshotId { size: 0, tag: [] }
+  while transfer.request(max_entries: 1, max_bytes: 1) is some(request) {
+    leader.commit(leader.committed + 1)
+    _ = transfer.receive(request.answer(leader, no_snapshot), edit follower)
+    if follower.committed != leader.committed { panic("the mark was left behind") }
+  }
+
+  took = Clock.monotonic() - started
+  Console.print("{transfer.plan.steps()} took {took}, with a trailing mark")
+  if took >= 10s { panic("the transfer is too slow") }
+}
+
 fn main() {
   var leader = long_log()
   check_transfer(Replica.new(), leader, expected_pieces: 10_000)
   check_bare_transfer(Summary.new(), leader.summary)
 
-  // The follower shares a quarter of a million epochs, and needs a snapshot of 100 MB.
+  // The follower shares a quarter of a million epochs.
   var follower = Replica<Text>.new()
   for entry in leader.entries[..million / 4] { follower.append(entry.epoch, entry.value) }
-  leader.commit(million / 2)
+  check_trailing_mark(follower.summary, leader.summary)
+
+  // Now it needs a snapshot of 100 MB.
+  leader.commit(million)
   leader.compact(million / 2, List.filled_by(100 * million, n => u8.wrap(n)))
   check_bare_transfer(follower.summary, leader.summary)
   check_transfer(follower, leader, expected_pieces: 15_000)
