@@ -23,6 +23,9 @@ pub fn repair_at_any_fork(
 
   // For any logs at all, it doesn't report success while their epochs differ.
   claim if succeeds { rules.epochs_match(follower, leader) }
+  claim if succeeds {
+    follower.summary.committed == max(before.summary.committed, leader.summary.committed)
+  }
 
   claim if succeeds and rules.are_from_one_cluster(before, leader) {
     rules.shares_all_committed(before, leader)
@@ -91,6 +94,13 @@ pub fn start_at_any_fork(
     rules.logs_match(follower, leader) and rules.are_the_unshared(result.1, before, leader)
   }
 
+  // It commits just those of the follower's entries that the leader has, and has committed.
+  claim if succeeds and are_related(before.summary.history, leader.summary.history) {
+    every offset in before.summary.committed..follower.summary.end() {
+      (offset < follower.summary.committed) == rules.is_committed_on(leader, follower, offset)
+    }
+  }
+
   follower.start_transfer(Plan.new(leader.summary, fork))
 }
 
@@ -128,6 +138,22 @@ pub fn receive_any_piece(
     rules.are_the_unshared(result, before, planned)
   }
 
+  // The mark never passes all those that were sent, and ends no lower than the plan's.
+  claim before.summary.committed
+    <= follower.summary.committed
+    <= max(before.summary.committed, max(planned.summary.committed, sender.summary.committed))
+  claim if was_unfinished and transfer.is_finished() {
+    follower.summary.committed >= planned.summary.committed
+  }
+
+  // A mark is only an offset, but it never commits an entry other than the one that it stood for.
+  claim if is_one_cluster {
+    every offset in before.summary.committed..follower.summary.committed {
+      rules.is_committed_on(planned, follower, offset)
+        or rules.is_committed_on(sender, follower, offset)
+    }
+  }
+
   piece = sender.piece_for(request)
   abandoned = follower.receive(edit transfer, piece)
   spec has_appended = not identical(follower, before) and not piece.entries.is_empty()
@@ -152,6 +178,18 @@ pub fn receive_any_piece(
   }
 
   prove if is_one_cluster and has_appended { rules.is_prefix(follower, planned) }
+
+  // The sender has the last entry of its piece, and so all those before it.
+  spec last = follower.summary.end() - 1
+  prove if has_appended { rules.share(sender, planned, last) }
+  prove if is_one_cluster and has_appended {
+    every offset in 0..follower.summary.end() { rules.share(sender, planned, offset) }
+  }
+
+  prove if not has_appended {
+    follower.summary.committed <= max(before.summary.committed, planned.summary.committed)
+  }
+
   abandoned
 }
 
@@ -177,6 +215,12 @@ pub fn fetch_next_piece(
   claim if is_undisturbed and before.bytes_left() != 0 {
     transfer.bytes_left() == max((before.bytes_left() else snapshot.size) - max_bytes, 0)
       and transfer.entries_left() == before.entries_left()
+  }
+
+  // Once the log is cut, its mark keeps up with the leader's.
+  claim if is_undisturbed and not before.is_finished() and transfer.bytes_left() == 0 {
+    sent = max(before.plan.leader_committed, leader.committed)
+    follower.committed == max((old follower).committed, min(sent, follower.end()))
   }
 
   request = transfer.request(max_entries, max_bytes) else return
@@ -209,6 +253,13 @@ pub fn repair_own_storage(edit follower: Server, leader: Server, fork: Fork) -> 
   claim never panics
   claim if fails { follower == before }
   claim keeps_committed(before.summary, follower.summary)
+
+  // The mark rises to the leader's, but not over the entries that the caller appends.
+  claim if succeeds {
+    prepared_end = max(fork.shared, follower.summary.snapshot_end)
+    follower.summary.committed
+      == max(before.summary.committed, min(leader.summary.committed, prepared_end))
+  }
 
   // A fresh fork is only refused to save a committed entry.
   claim if is_one_cluster and fork == find_fork(before.summary, leader.summary) {

@@ -56,6 +56,15 @@ pub spec fn shares_all_committed<T: Owned + Copy>(
   every offset in 0..follower.summary.committed { share(follower, leader, offset) }
 }
 
+// The other server has the follower's entry at this offset, and has committed it.
+pub spec fn is_committed_on<T: Owned + Copy>(
+  other: Replica<T>,
+  follower: Replica<T>,
+  offset: Offset,
+) -> Bool {
+  offset < other.summary.committed and share(follower, other, offset)
+}
+
 // If the follower had every entry that the leader has compacted, it keeps its own snapshot and all
 // the entries that they shared. Only otherwise does it get the leader's snapshot.
 pub spec fn keeps_what_it_can<T: Owned + Copy>(
