@@ -78,8 +78,8 @@ fn main() {
   // This changes nothing. If it passes, fetch the plan's snapshot before you go on.
   plan.check(follower)
 
-  // This checks again, and records the plan's truncation and snapshot. Do it before you touch your
-  // storage, and then append the catch-up's entries as they arrive from the same leader.
+  // This checks again, and records the plan's truncation, snapshot and commit mark. Do it before
+  // you touch your storage, and then append the catch-up's entries as the same leader sends them.
   plan.prepare(edit follower)
   for step in plan.steps() { Console.print("{step}") }
 }
@@ -145,8 +145,9 @@ fn main() {
     abandoned x
 
 - **The follower's log is untouched** until the whole snapshot has come, or, if there's none, the
-  first entries. That piece truncates it, and hands back the abandoned entries. `bytes_left()` is
-  none until a snapshot's first piece has come, and `is_finished()` says when nothing is left.
+  first entries, though its commit mark may rise. That piece truncates it, and hands back the
+  abandoned entries. `bytes_left()` is none until a snapshot's first piece has come, and
+  `is_finished()` says when nothing is left.
 - **A request can be sent again,** and the leader keeps no state for it. A piece that doesn't start
   where the follower has got to is ignored. One whose epochs aren't the plan's is `:stale`.
 - **The leader can append, commit and compact.** The transfer ends where its plan does. It's
@@ -230,6 +231,25 @@ fn main() {
 A `Transfer` only takes pieces from a `Replica`'s `piece_for`. A `BareTransfer` takes them from
 `request.answer`, which any leader can call with its summary.
 
+## When the commit mark moves
+A log's mark is its summary's `committed`, and the entries before it are committed. `commit` raises
+it, and so does a repair. `plan.leader_committed` is the leader's mark as it was when the plan was
+made, and `piece.sender_committed()` is the sender's as it was when the piece was.
+
+| Call | The follower's mark rises to | But not past |
+|-|-|-|
+| `apply`, `repair_from` | The plan's | |
+| `prepare` | The plan's | The snapshot's end, or the fork if there's no snapshot |
+| `start_transfer`, `BareTransfer.start` | The plan's | The fork |
+| `receive`, if it takes the piece | The higher of the plan's and that piece's | The log's new end, or the fork while a snapshot is incomplete |
+
+- **The mark rises even if there are no steps or actions,** so apply or prepare such a plan too, and
+  save the log or the summary afterward.
+- **A mark that's already higher stays,** and that's no reason for a refusal.
+- **Nothing is passed on** by a message that's refused or ignored, or by `check` or `abandoned_by`.
+- **Entries that you append are yours to commit.** As a prepared plan's catch-up arrives, call
+  `follower.commit(min(plan.leader_committed, follower.end()))`.
+
 ## Seeding a cluster
 Every server starts from the same state. A repair only sends a snapshot in place of entries, so
 compacting a `Replica` or a `Summary` at offset 0 fails with `OutOfRange`.
@@ -249,9 +269,9 @@ that state isn't sent until you compact in this way.
 - **You drop messages from a deposed leader.** A log doesn't show who leads now, so a deposed leader
   could cut a newer one's entries that the follower hasn't yet marked as committed.
 - **"Committed" means the follower's own commit mark.** An entry that the cluster has committed is
-  only protected once the follower has called `commit` for it.
+  only protected once `commit` or a repair has moved the follower's mark past it.
 - **Your transport notices damaged messages.** They have no checksum, and a damaged `Plan` can cut
-  shared entries that aren't committed.
+  shared entries that aren't committed. A damaged mark can commit entries that the leader hasn't.
 
 The first two make logs *related*: if they have the same epoch at the same offset, they're the same
 up to there, as in Raft. Every repair compares all the epochs before the fork, even compacted ones,
@@ -287,11 +307,13 @@ For such logs, in an exchange with a leader whose log doesn't change meanwhile:
 
 For such logs, in a transfer:
 - With a `Replica`, an undamaged piece from any leader, for any request, either leaves the
-  follower's log as it was or leaves a prefix of the one that the leader planned from. When the
-  transfer finishes, the logs match as they do after any repair. That holds whatever the follower
+  follower's entries and snapshot as they were, or a prefix of the log that was planned from. When
+  the transfer finishes, the logs match as they do after any repair. That holds whatever the follower
   did between pieces. Any entries that are handed back are exactly those that the leader lacks.
-- With a `BareTransfer`, a summary that nothing else changes stays as it was until the cut, and from
-  then on has a prefix of the plan's epochs, and lacks just the entries that are left.
+- Such a piece only commits entries that the plan's leader or the piece's sender had committed.
+- With a `BareTransfer`, a summary that nothing else changes stays as it was until the cut, but for
+  its mark. From then on it has a prefix of the plan's epochs, and lacks just the entries that are
+  left. Each piece that it takes moves its mark exactly as the table above says.
 - If the summary is in step like that, and the leader has what's still needed, the next piece is
   taken, and is as large as its limit allows. That a `Replica` takes it too is only tested.
 
@@ -310,7 +332,11 @@ For any logs and any message that can be read:
   last, all with the same size and tag.
 - No call takes back a commit, or changes a committed entry's epoch, or its value while a `Replica`
   retains it.
-- If a leader accepts a state by `compact`, keeping no entries, a new follower gets it by
+- After a whole patch, the follower's mark is the higher of its old one and the plan's. After a
+  finished transfer, it's at least that. `prepare` and a transfer's start move it as the table says.
+- No piece raises the mark above both its own and the plan's, or over an entry whose epoch isn't the
+  plan's.
+ by `compact`, keeping no entries, a new follower gets it by
   `repair_from`. Compacting at offset 0 is always refused.
 - A refusal changes nothing.
 - If a patch is applied twice in a row, the second is refused or has no steps.
