@@ -188,6 +188,17 @@ pub fn Replica.receive(edit self, edit transfer: Transfer, piece: Piece<T>) -> L
     }
   }
 
+  // These steps only make the proof quicker, which an importer's release may have to repeat.
+  prove @summary.retained_from + @entries.size + piece.entries.size == @summary.end()
+  prove every i, entry in @entries { @summary.epoch_at(@summary.retained_from + i) == entry.epoch }
+  prove if piece.bare is :entries(part) {
+    every i, entry in piece.entries { part.epochs.epoch_at(i) == entry.epoch }
+  }
+
+  prove every i, entry in piece.entries {
+    @summary.epoch_at(@summary.retained_from + @entries.size + i) == entry.epoch
+  }
+
   @entries.extend(piece.entries)
   abandoned
 }
