@@ -302,20 +302,25 @@ For such logs, with your own storage:
 
 For such logs, in an exchange with a leader whose log doesn't change meanwhile:
 - It ends, and finds exactly the shared prefix, whatever is compacted.
-- It takes one question if the leader saw the follower's last epoch, and at most 2 log2(n) + 2 if it
-  missed n of them. That doesn't count a question that you send again.
+- It takes one question if the leader has an entry from the follower's last epoch, and at most
+  2 log2(n) + 2 if it missed n of the follower's epochs. That doesn't count one that you send again.
 
-For such logs, in a transfer:
-- With a `Replica`, an undamaged piece from any leader, for any request, either leaves the
-  follower's entries and snapshot as they were, or a prefix of the log that was planned from. When
-  the transfer finishes, the logs match as they do after any repair. That holds whatever the follower
-  did between pieces. Any entries that are handed back are exactly those that the leader lacks.
-- Such a piece only commits entries that the plan's leader or the piece's sender had committed.
-- With a `BareTransfer`, a summary that nothing else changes stays as it was until the cut, but for
-  its mark. From then on it has a prefix of the plan's epochs, and lacks just the entries that are
-  left. Each piece that it takes moves its mark exactly as the table above says.
-- If the summary is in step like that, and the leader has what's still needed, the next piece is
-  taken, and is as large as its limit allows. That a `Replica` takes it too is only tested.
+For such logs, in a `Replica`'s transfer, with undamaged pieces from any server for any request, and
+whatever the follower does between them:
+- A piece either leaves the follower's entries and snapshot alone, or leaves it with a prefix of the
+  leader's log, as that was when the plan was made.
+- When the transfer finishes, the follower has that log's end and epochs, and the same entry
+  wherever both retain one. That its snapshot has the sender's bytes is checked at run time.
+- Any entries that are handed back are exactly those that the leader lacks.
+- A piece only commits entries that the plan's leader or the piece's sender had committed.
+
+For such logs, in a `BareTransfer`, if nothing else changes the follower's summary:
+- Only the summary's mark changes until the cut, which is when the plan's truncation and snapshot
+  are carried out. From then on it has a prefix of the plan's epochs, and lacks just the entries
+  that are left.
+- If the leader has what's still needed, the next piece is taken, and is as large as its limit
+  allows. The mark then moves exactly as "When the commit mark moves" says. That a `Replica` takes
+  the piece too, and that its mark keeps up with the sender's, is only tested.
 
 For any logs and any message that can be read:
 - If `repair_from` succeeds, the two logs have the same end and epochs. A plan from `plan_repair`
@@ -333,35 +338,38 @@ For any logs and any message that can be read:
 - No call takes back a commit, or changes a committed entry's epoch, or its value while a `Replica`
   retains it.
 - After a whole patch, the follower's mark is the higher of its old one and the plan's. After a
-  finished transfer, it's at least that. `prepare` and a transfer's start move it as the table says.
-- No piece raises the mark above both its own and the plan's, or over an entry whose epoch isn't the
-  plan's.
- by `compact`, keeping no entries, a new follower gets it by
+  finished transfer, it's at least that. `prepare` and a transfer's start move it as "When the commit
+  mark moves" says.
+- A piece never raises the follower's mark past the higher of the piece's mark and the plan's, and
+  never commits an entry whose epoch isn't the plan's.
+- If a leader accepts a state by `compact`, keeping no entries, a new follower gets it by
   `repair_from`. Compacting at offset 0 is always refused.
 - A refusal changes nothing.
 - If a patch is applied twice in a row, the second is refused or has no steps.
-- No call panics, short of running out of memory.
+- No call panics, short of running out of memory. But passing a negative number as an `Offset`, or
+  less than 1 as a `Limit`, panics in the caller.
+
+With a `BareTransfer`, these rules are about the summary. **That its actions do the same to your
+storage is only tested,** including which entries they tell you to truncate and append.
 
 The rules are stated in core/rules.stet, proved.stet, core/question_bound.stet and on the calls of a
 transfer. They're proved for a `Replica` of Int, or of Text in proved.stet, and the code never looks
 inside a value.
 
-**Only tested:** the offsets and epochs that a refusal names, the text that's shown for steps and
-failures, and that messages read back from JSON and bytes. That two servers refuse the same
-unrelated logs as one is tested on every pair of short logs. A simulated cluster compares repairs
-with a plain model, on replicas and on storage of its own, while messages are lost, late and
-repeated, leaders change and catch-ups are interrupted. Another simulation does that for transfers,
-with restarts, replaced snapshots and a follower that commits and compacts, and checks which refusal
-each gets, and what a `BareTransfer`'s actions do to the storage. Scripts time large transfers and
-measure their messages, and release programs that import the package, including the four examples
-above.
+**Only tested:** which refusal you get, unless a rule above says, and the offsets and epochs that it
+names. So are the text that's shown for steps and failures, and that logs and messages read back
+from JSON and bytes. That two servers refuse the same unrelated logs as one is tested on every pair
+of short logs. A simulated cluster compares repairs with a plain model, on replicas and on storage
+of its own, while messages are lost, late and repeated, leaders change and catch-ups are
+interrupted. Another simulation does that for transfers, with restarts, replaced snapshots and a
+follower that commits and compacts. Scripts time large transfers and measure their messages, and
+release programs that import the package, including the four examples above.
 
 **Checked at run time:** a log, a `Fork`, a `Plan`, a `Patch`, a request, a piece or a transfer is
 rejected when it's read if its offsets, sizes or epochs contradict each other, and so is an empty
 run, or an `Answer` that ends outside its run. The follower refuses a plan whose epochs differ from
-its own before the fork. That a `Replica` never installs a mix of two snapshots is checked on every
-transfer, by SHA-256. With your own storage, it rests on your tags. Passing a negative number as an
-`Offset`, or less than 1 as a `Limit`, panics in the caller.
+its own before the fork. That a `Replica` installs the sender's snapshot, and never a mix of two, is
+checked on every transfer, by SHA-256. With your own storage, it rests on your tags.
 
 **Not checked:** messages have no checksum, so damage that leaves one consistent goes unnoticed, as
 does any change to a value, or to a snapshot's bytes outside a `Replica`'s transfer. A `Refusal` is
