@@ -43,3 +43,52 @@ user. The worst are first, and `1a` is the value a in epoch 1.
 Two more gaps were tried, and did no lasting harm. A piece's mark isn't remembered, which only
 leaves the follower's lower. A log that's swapped for an unrelated one during a transfer takes
 entries until the last piece is refused, but commits none.
+
+## 2027-01-08, of 53784cf
+A second review, of what the first one didn't try. **It found one bug, of speed,** and no wrong
+answer.
+
+### Bug: compacting a long `Replica` a little at a time takes minutes
+Both inputs use a `Replica<Text>` whose entries are `v0`, `v1` and so on, all in epoch 1 and all
+committed. The caller was built with `stet build`.
+
+- **A leader compacts behind its follower.** It has 3,000,000 entries, and transfers them to an empty
+  follower, 100 to a piece. After each piece it calls `leader.compact(follower.summary.end(), "s")`.
+  That took **220 s**, all but half a second of it inside `compact`. A million entries took 14 to
+  20 s, and two million 86 to 94 s. Compacting after every tenth piece cut the 220 s to 23 s.
+- **A server keeps its last million entries.** It has that many, and then 30,000 times it appends one,
+  commits it, and calls `log.compact(log.summary.end(), "s", keep: 1_000_000)`. That took **145 s**,
+  or 5 ms to drop each entry. With a log and a `keep` of 1,000, it took 0.02 s.
+
+Each should take a few seconds at most. The first takes 0.24 s if the leader drops the same entries
+in one call at the end, and 2 ms on summaries. README.md lets a leader compact during a transfer, and
+tells it to keep what the follower has yet to fetch. NOTES.md says that this doesn't disturb the
+transfer, whose time is linear (rules 20 and 21). README.md does advise compacting seldom, but only
+so that a snapshot needn't be fetched again, and none is fetched here.
+
+### More gaps for the owner to decide
+1. **A crash between one piece's actions can lose entries for good.** README.md says to "save the
+   summary atomically with each truncation, installation and append", which can be read as one write
+   for each action. Repair `1a 1x` from `1a 2b 2c`, with a mark of 3, by a `BareTransfer`. Its one
+   piece gives "truncate 1..2" and "append 1..3". Save the summary with the truncation, and crash.
+   The storage has only `1a`, the summary has three committed entries, and the next plan has no
+   steps. README.md doesn't say that all of a piece's actions have to go in the same write.
+2. **`max_bytes` doesn't limit a piece of entries.** With 100 values of 1 MB,
+   `request(max_entries: 100, max_bytes: 4)` gets a piece of 100 MB. The ticket for transfers asked
+   for that, but README.md doesn't say it. Nor does a leader have a call to read or lower a limit.
+
+### Tried, and found right
+- Six followers transferring at once from one shared leader, which appended, committed and compacted
+  meanwhile. The entries were of a recursive type.
+- Fourteen types of entry, including nested optionals, an empty record and a `Replica`, sent as strict
+  JSON and as bytes, with epoch 0, the largest epoch and an empty snapshot.
+- Logs, patches and transfers read back from both formats, with a million epochs or a 300 MB
+  snapshot, and a log with a 4.4 GB snapshot as bytes.
+- 10,000 one-entry repairs of a million-entry log with a 100 MB snapshot, which took milliseconds.
+- Importers that had accepted their saved logs and summaries under four earlier commits. Each
+  released after the upgrade.
+- 300 requests, pieces and transfers from before the last ticket. The requests read as they did, and
+  the rest were rejected.
+- One snapshot's pieces from two senders whose bytes differ. It was stale, and nothing was installed.
+- Fifteen ways for an importer to change a read-only field or reach a private name. None compiled.
+- A transfer built as JavaScript and as WebAssembly, with the epochs 2^53 and 2^53 + 1.
