@@ -229,7 +229,7 @@ pub fn Log.receive(edit self, edit download: Download, parcel: Parcel) -> List<E
 }
 
 // Returns the entries that were truncated.
-fn Disk.take_actions(
+pub fn Disk.take_actions(
   edit self,
   actions: [Action],
   edit stored: List<u8>,

@@ -8,7 +8,7 @@ import ./two_servers { sent }
 const finished = Status { is_finished: true }
 
 // Each word is an epoch's digit followed by a letter, as in "1a 1b 2c".
-fn entries_of(words: Str) -> List<Entry<Int>> {
+pub fn entries_of(words: Str) -> List<Entry<Int>> {
   words.words().map(word => Entry { epoch: Epoch(word[0] - '0'), value: Int(word[1]) })
 }
 

@@ -1,0 +1,191 @@
+// A follower with its own storage saves as README.md says, and crashes between any two writes.
+
+import diverged { Action, BareTransfer, Entry, Limit, Offset, Refusal, Summary, plan_repair }
+import ./logs { Disk, Log }
+import ./pieces { entries_of }
+import ./two_servers { sent }
+
+// The state after each number of entries.
+const states: List<Text> = ["", "abc", "0123456789", "ABCDE", "z", "klmnopq", "UVWX"]
+
+// A log, with its compacted entries too.
+data Model { entries: List<Entry<Int>>, mark: Offset = 0, compacted: Offset = 0, keep: Offset = 0 }
+
+fn Model.disk(self) -> Disk {
+  var log = Log.disk(Disk {})
+  for entry in @entries { log.append(entry) }
+  log.commit(@mark)
+  if @compacted > 0 { log.compact(@compacted, states[@compacted], @keep) }
+  :disk(disk) = log else panic("it's still a disk")
+  disk
+}
+
+type Way = transfer | prepared_plan
+
+// The choices that README.md leaves to the follower.
+data Habits { way: Way, max_entries: Limit = 2, max_bytes: Limit = 4 }
+
+// All that survives a crash.
+data Saved {
+  disk: Disk,
+  abandoned: List<Entry<Int>> = [],
+  // A snapshot's bytes are stored in a new place for each repair. A transfer is saved with its own.
+  places: List<List<u8>> = [],
+  transfer: (BareTransfer, Size)? = none,
+}
+
+// A running follower. `writes` has what was saved after each of its atomic writes.
+type Follower {
+  habits: Habits,
+  summary: Summary,
+  saved: Saved,
+  place: Size = 0,
+  writes: List<Saved> = [],
+}
+
+fn Follower.end_write(edit self) { @writes.push(@saved) }
+
+fn Follower.use_new_place(edit self) {
+  @place = @saved.places.size
+  @saved.places.push([])
+}
+
+fn Follower.store_bytes(edit self, start: Offset, bytes: [u8]) {
+  expect start <= @saved.places[@place].size
+  @saved.places[@place].truncate(start)
+  @end_write()
+  @saved.places[@place].extend(bytes)
+  @end_write()
+}
+
+// Saves the summary atomically with each truncation, installation and append.
+fn Follower.save_log(edit self, actions: [Action], values: [Int]) {
+  @saved.disk.summary = @summary
+  if actions.is_empty() { @end_write() }
+  for action in actions {
+    cut = @saved.disk.take_actions([action], edit @saved.places[@place], [], values)
+    @saved.abandoned.append(cut)
+    @end_write()
+  }
+}
+
+fn Follower.save(edit self, transfer: BareTransfer, actions: [Action], values: [Int]) {
+  @save_log(actions, values)
+  @saved.transfer = (transfer, @place)
+  @end_write()
+}
+
+fn Follower.drop_transfer(edit self) {
+  @saved.transfer = none
+  @end_write()
+  @saved.places[@place].clear()
+  @end_write()
+}
+
+fn Follower.fetch_pieces(edit self, take transfer: BareTransfer, leader: Disk) fails Refusal {
+  while transfer.request(@habits.max_entries, @habits.max_bytes) is some(request) {
+    :disk(piece, bytes, values) = Log.disk(leader).piece_for(request) else panic("it's from a disk")
+    var actions = transfer.receive(piece, edit @summary)
+    if actions[0] is :store_bytes(start, _) {
+      @store_bytes(start, bytes)
+      actions.remove(0)
+    }
+
+    @save(transfer, actions, values)
+  }
+}
+
+// Goes on with the transfer that was saved, and returns whether that completed the repair.
+fn Follower.resume(edit self, leader: Disk) -> Bool {
+  (transfer, place) = @saved.transfer else return false
+  @place = place
+  var is_repaired = true
+  @fetch_pieces(sent(transfer), leader) catch refusal {
+    expect refusal == :stale
+    is_repaired = false
+  }
+
+  @drop_transfer()
+  is_repaired
+}
+
+fn Follower.repair_by_transfer(edit self, leader: Disk) {
+  if @resume(leader) { return }
+  @use_new_place()
+  (transfer, actions) = BareTransfer.start(plan_repair(@summary, leader.summary), edit @summary)
+  @save(transfer, actions, [])
+  @fetch_pieces(transfer, leader)
+  @drop_transfer()
+}
+
+fn Follower.repair_by_plan(edit self, leader: Disk) {
+  plan = plan_repair(@summary, leader.summary)
+  plan.check(@summary)
+  @use_new_place()
+  if plan.snapshot is not none { @store_bytes(0, leader.snapshot) }
+
+  plan.prepare(edit @summary)
+  var actions = List<Action>(), awaited = List<Entry<Int>>()
+  for step in plan.steps() {
+    match step {
+      :truncate(start, end) => actions.push(:truncate(start, end))
+      :install_snapshot(end) => actions.push(:install_snapshot(end))
+      :catch_up(start, end) => awaited = leader.entries[start - leader.first..end - leader.first]
+    }
+  }
+
+  @save_log(actions, [])
+  for batch in awaited.chunks(@habits.max_entries) {
+    start = @summary.end()
+    for entry in batch { @summary.append(entry.epoch) }
+    @summary.commit(min(plan.leader_committed, @summary.end()))
+    @save_log([:append(start, @summary.end())], batch.map(entry => entry.value))
+  }
+}
+
+// The storage has just the entries and the snapshot that the summary says it has.
+fn Saved.check(self) {
+  Disk { summary, snapshot, first, entries } = @disk
+  expect (first, first + entries.size) == (summary.retained_from, summary.end())
+  for i, entry in entries { expect summary.epoch_at(first + i) == entry.epoch }
+  expect snapshot.utf8() == states[summary.snapshot_end]
+}
+
+data Case { follower: Model, leader: Model, habits: Habits }
+
+// Starts the follower from what it saved, and repairs it. Returns what's saved after each write.
+fn Case.restart(self, saved: Saved) -> List<Saved> {
+  var running = Follower { habits: @habits, summary: sent(saved.disk.summary), saved }
+  match @habits.way {
+    :transfer => running.repair_by_transfer(@leader.disk())
+    :prepared_plan => running.repair_by_plan(@leader.disk())
+  }
+
+  for written in running.writes { written.check() }
+  Saved { disk, abandoned, .. } = running.saved
+  expect disk.entries == @leader.entries[disk.first..]
+  expect disk.summary.committed == max(@follower.mark, @leader.mark)
+  expect abandoned == @follower.entries.filter(entry => not @leader.entries.has(entry))
+  running.writes
+}
+
+fn Case.first_run(self) -> List<Saved> { @restart(Saved { disk: @follower.disk() }) }
+
+fn usual_case(habits: Habits, compacted: Offset) -> Case {
+  Case {
+    follower: Model { entries: entries_of("1a 1x") },
+    leader: Model { entries: entries_of("1a 2b 2c"), mark: 3, compacted },
+    habits,
+  }
+}
+
+test "a crash after any one write loses nothing, and a new repair finishes the job" {
+  (compacted, state, words) = each((0, "", "1a 2b 2c"), (2, "0123456789", "2c"))
+  case = usual_case(Habits { way: each(Way.all) }, compacted)
+  for saved in case.first_run() {
+    for kept in [saved, Saved { ..saved, transfer: none }] {
+      disk = case.restart(kept).last()?.disk else panic("a repair always writes")
+      expect disk.snapshot.utf8() == state and disk.entries == entries_of(words)
+    }
+  }
+}
