@@ -1,6 +1,7 @@
 // A follower with its own storage saves as README.md says, and crashes between any two writes.
 
-import diverged { Action, BareTransfer, Entry, Limit, Offset, Refusal, Summary, plan_repair }
+import diverged { Action, BareTransfer, Entry, Epoch, Limit, Offset, Summary, plan_repair }
+import random
 import ./logs { Disk, Log }
 import ./pieces { entries_of }
 import ./two_servers { sent }
@@ -22,8 +23,18 @@ fn Model.disk(self) -> Disk {
 
 type Way = transfer | prepared_plan
 
+// When a transfer is saved. One that's only saved `seldom` can fall several pieces behind its log.
+type Timing = with_log | after_log | seldom
+
 // The choices that README.md leaves to the follower.
-data Habits { way: Way, max_entries: Limit = 2, max_bytes: Limit = 4 }
+data Habits {
+  way: Way,
+  timing: Timing = :after_log,
+  max_entries: Limit = 2,
+  max_bytes: Limit = 4,
+  // If there's a number, it compacts after each piece or batch, and keeps that many entries.
+  keep: Offset? = none,
+}
 
 // All that survives a crash.
 data Saved {
@@ -70,9 +81,28 @@ fn Follower.save_log(edit self, actions: [Action], values: [Int]) {
 }
 
 fn Follower.save(edit self, transfer: BareTransfer, actions: [Action], values: [Int]) {
+  if @habits.timing == :with_log { @saved.transfer = (transfer, @place) }
   @save_log(actions, values)
+  if @habits.timing == :after_log or (@habits.timing == :seldom and @writes.size % 5 == 0) {
+    @save_transfer(transfer)
+  }
+}
+
+fn Follower.save_transfer(edit self, transfer: BareTransfer) {
   @saved.transfer = (transfer, @place)
   @end_write()
+}
+
+fn Follower.compact_if_wanted(edit self) {
+  keep = @habits.keep else return
+  end = @summary.committed
+  if end == 0 { return }
+
+  @summary.compact(end, keep)
+  first = @summary.retained_from
+  @saved.disk.entries.remove_range(0, first - @saved.disk.first)
+  (@saved.disk.snapshot, @saved.disk.first) = (states[end].bytes, first)
+  @save_log([], [])
 }
 
 fn Follower.drop_transfer(edit self) {
@@ -82,7 +112,7 @@ fn Follower.drop_transfer(edit self) {
   @end_write()
 }
 
-fn Follower.fetch_pieces(edit self, take transfer: BareTransfer, leader: Disk) fails Refusal {
+fn Follower.fetch_pieces(edit self, take transfer: BareTransfer, leader: Disk) {
   while transfer.request(@habits.max_entries, @habits.max_bytes) is some(request) {
     :disk(piece, bytes, values) = Log.disk(leader).piece_for(request) else panic("it's from a disk")
     var actions = transfer.receive(piece, edit @summary)
@@ -92,6 +122,7 @@ fn Follower.fetch_pieces(edit self, take transfer: BareTransfer, leader: Disk) f
     }
 
     @save(transfer, actions, values)
+    @compact_if_wanted()
   }
 }
 
@@ -100,11 +131,7 @@ fn Follower.resume(edit self, leader: Disk) -> Bool {
   (transfer, place) = @saved.transfer else return false
   @place = place
   var is_repaired = true
-  @fetch_pieces(sent(transfer), leader) catch refusal {
-    expect refusal == :stale
-    is_repaired = false
-  }
-
+  @fetch_pieces(sent(transfer), leader) catch :stale { is_repaired = false }
   @drop_transfer()
   is_repaired
 }
@@ -140,6 +167,7 @@ fn Follower.repair_by_plan(edit self, leader: Disk) {
     for entry in batch { @summary.append(entry.epoch) }
     @summary.commit(min(plan.leader_committed, @summary.end()))
     @save_log([:append(start, @summary.end())], batch.map(entry => entry.value))
+    @compact_if_wanted()
   }
 }
 
@@ -181,11 +209,57 @@ fn usual_case(habits: Habits, compacted: Offset) -> Case {
 
 test "a crash after any one write loses nothing, and a new repair finishes the job" {
   (compacted, state, words) = each((0, "", "1a 2b 2c"), (2, "0123456789", "2c"))
-  case = usual_case(Habits { way: each(Way.all) }, compacted)
+  case = usual_case(Habits { way: each(Way.all), timing: each(Timing.all) }, compacted)
   for saved in case.first_run() {
     for kept in [saved, Saved { ..saved, transfer: none }] {
       disk = case.restart(kept).last()?.disk else panic("a repair always writes")
       expect disk.snapshot.utf8() == state and disk.entries == entries_of(words)
+    }
+  }
+}
+
+// Adds up to three entries, whose epochs only differ from the last one's if they're `own`.
+fn grow(edit rng: random.Rng, take entries: List<Entry<Int>>, own: Epoch) -> List<Entry<Int>> {
+  for _ in 0..rng.below(4) {
+    epoch = if rng.below(2) == 0 { entries.last()?.epoch else own } else { own }
+    entries.push(Entry { epoch, value: 10 * Int(epoch) + entries.size })
+  }
+
+  entries
+}
+
+fn random_model(edit rng: random.Rng, take entries: List<Entry<Int>>, max_mark: Offset) -> Model {
+  mark = rng.below(max_mark + 1)
+  Model { entries, mark, compacted: rng.below(mark + 1), keep: rng.below(2) }
+}
+
+fn random_case(edit rng: random.Rng, way: Way, timing: Timing) -> Case {
+  shared = grow(edit rng, [], 1)
+  (own, leaders) = (grow(edit rng, shared, 2), grow(edit rng, shared, 3))
+  Case {
+    follower: random_model(edit rng, own, shared.size),
+    leader: random_model(edit rng, leaders, leaders.size),
+    habits: Habits {
+      way,
+      timing,
+      max_entries: 1 + rng.below(3),
+      max_bytes: 2 + rng.below(4),
+      keep: Offset.of(rng.below(4) - 2),
+    },
+  }
+}
+
+test "any repair survives a crash between any two writes, and then another" {
+  (way, timing) = (each(Way.all), each(Timing.all))
+  var rng = random.new(1)
+  for _ in 0..300 {
+    case = random_case(edit rng, way, timing)
+    for saved in case.first_run() {
+      // The leader may replace its snapshot while the follower is down.
+      var later = copy case
+      if rng.below(3) == 0 { later.leader.compacted = case.leader.mark }
+      writes = later.restart(saved)
+      _ = later.restart(writes[rng.below(writes.size)])
     }
   }
 }
