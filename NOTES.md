@@ -58,6 +58,11 @@ And for the commit mark, with any logs:
 25. A message that's refused or ignored passes no mark on, and nor does a plan that's only checked or
     looked at.
 
+And for saving and compacting:
+
+26. A follower that saves as README.md says has, after a crash at any point, every entry and the
+    snapshot that its saved summary says it has.
+
 ## Other rules
 - `commit` ignores an earlier mark, and one past the log's end is an error.
 - Only committed entries can be compacted, and a snapshot can't be older than the one before it.

@@ -58,8 +58,8 @@ whatever `apply` would.
 ## With your own storage
 A `Replica` keeps its entries in memory. If yours are elsewhere, keep just a `Summary` beside them,
 and tell it of each append, commit and compaction. It remembers where every epoch began, even after
-compaction, so save it with your snapshot. That takes 24 bytes of memory for each epoch. A log whose
-old epoch boundaries have been thrown away can't use this package.
+compaction, so save it, as "What goes in one write" says. That takes 24 bytes of memory for each
+epoch. A log whose old epoch boundaries have been thrown away can't use this package.
 
 ```stet
 import logs/diverged { Summary, plan_repair }
@@ -79,7 +79,8 @@ fn main() {
   plan.check(follower)
 
   // This checks again, and records the plan's truncation, snapshot and commit mark. Do it before
-  // you touch your storage, and then append the catch-up's entries as the same leader sends them.
+  // you touch your storage. Then truncate, install and save the summary, all in one atomic write,
+  // and after that append the catch-up's entries as the same leader sends them.
   plan.prepare(edit follower)
   for step in plan.steps() { Console.print("{step}") }
 }
@@ -93,11 +94,31 @@ fn main() {
 for it. So the safe order is:
 1. `check` the plan. That refuses whatever `prepare` would.
 2. Fetch the snapshot, if the plan has one. If the leader has replaced it meanwhile, search again.
-3. `prepare`, and then take the steps.
+3. `prepare`, and then take the steps, in the writes that are given below.
 
 A catch-up can stop at any entry, and the next repair starts from there. `prepare` doesn't see its
 pieces, so drop one that doesn't start at `follower.end()`, or that belongs to an earlier plan. A
 transfer keeps this order and checks the pieces for you.
+
+### What goes in one write
+**Save the summary in one atomic write with every change to your log that it has recorded since it
+was last saved.** One call can record several, so never make a write for each step or action. A crash
+between two of those would leave a summary that counts entries or a snapshot that you don't have, and
+no repair would ever fetch them.
+
+| After | One atomic write has the summary as it is then, and |
+|-|-|
+| `prepare` | Both the plan's `:truncate` and its `:install_snapshot`, whichever it has. The `:catch_up` isn't recorded yet. |
+| Your `append` and `commit` of some entries, as in a `:catch_up` | All of those entries |
+| `BareTransfer.start`, or `receive` of a piece | Every `:truncate`, `:install_snapshot` and `:append` that the call returned, in their order |
+| Your `compact` | The new snapshot, and the removal of the entries that it drops |
+
+- **A snapshot's bytes can take many writes,** as `:store_bytes` does, since they're kept apart from
+  the log. They all have to be safely stored before the write that installs them.
+- **Save the abandoned entries in the write that truncates them, or before,** if you want them.
+- **Several rows can share a write,** but no row can be split. If there's nothing else to write, save
+  the summary alone, since its mark may have risen.
+- **If a write fails,** go back to the summary and the transfer that were last saved.
 
 ## A transfer, in pieces
 A transfer carries out a plan piece by piece: first the snapshot, and then the entries. Each request
@@ -180,7 +201,7 @@ A `BareTransfer` works on summaries, and never sees a value or a snapshot's byte
 leader what to read, and the follower what to do.
 
 ```stet
-import logs/diverged { BareTransfer, SnapshotId, Summary, plan_repair }
+import logs/diverged { Action, BareTransfer, SnapshotId, Summary, plan_repair }
 
 fn main() {
   var follower = Summary.new(), leader = Summary.new()
@@ -192,7 +213,7 @@ fn main() {
   snapshot = SnapshotId { size: 100_000, tag: copy "the hash of its bytes".bytes }
 
   var (transfer, actions) = BareTransfer.start(plan_repair(follower, leader), edit follower)
-  for action in actions { Console.print("follower: {action}") }
+  carry_out(actions)
   while transfer.request(max_entries: 1500, max_bytes: 65_536) is some(request) {
     // The leader sends this, together with what it reads.
     piece = request.answer(leader, snapshot)
@@ -202,31 +223,47 @@ fn main() {
     }
 
     // This updates the summary. There are no actions for a piece that's ignored.
-    for action in transfer.receive(piece, edit follower) { Console.print("follower: {action}") }
+    carry_out(transfer.receive(piece, edit follower))
   }
+}
+
+// Each line that this prints stands for one atomic write.
+fn carry_out(actions: [Action]) {
+  var together = List<Text>()
+  for action in actions {
+    match action {
+      :store_bytes(_, _) => Console.print("follower: {action}")
+      else => together.push("{action}")
+    }
+  }
+
+  together.push("save the summary and the transfer")
+  Console.print("follower: {together.join(", ")}")
 }
 ```
 
+    follower: save the summary and the transfer
     leader: read bytes 0..65536
     follower: store bytes 0..65536
+    follower: save the summary and the transfer
     leader: read bytes 65536..100000
     follower: store bytes 65536..100000
-    follower: truncate 500..700
-    follower: install a snapshot of 0..8000
+    follower: truncate 500..700, install a snapshot of 0..8000, save the summary and the transfer
     leader: read entries 8000..9500
-    follower: append 8000..9500
+    follower: append 8000..9500, save the summary and the transfer
     leader: read entries 9500..10000
-    follower: append 9500..10000
+    follower: append 9500..10000, save the summary and the transfer
 
 - **The tag has to change with the snapshot's bytes,** across servers and restarts, as a hash does.
   Read the bytes from the very snapshot whose id you gave. A leader that has none can give any id.
 - **Before `receive`,** check that as many bytes or values came as `piece.range()` says. After it,
   `follower.epoch_at` gives each new entry's epoch, so don't append them to the summary yourself.
 - **Store a snapshot's bytes apart from the log,** in a new place for each transfer. Drop any from
-  the action's `start` on before you write, since a piece may come again after a restart.
-- **Save the summary atomically with each truncation, installation and append.** Save the transfer
-  then too, or later, but never before the bytes that it has counted are safely stored. If an action
-  fails, go back to what was last saved.
+  the action's `start` on before you write, since a piece may come again after a restart. If you give
+  up on a transfer, drop the saved transfer before you drop its bytes.
+- **All of a piece's other actions go in one atomic write with the summary,** as "What goes in one
+  write" says. Save the transfer in that write too, or later, but never before the bytes that it has
+  counted are safely stored.
 
 A `Transfer` only takes pieces from a `Replica`'s `piece_for`. A `BareTransfer` takes them from
 `request.answer`, which any leader can call with its summary.
@@ -362,7 +399,8 @@ from JSON and bytes. That two servers refuse the same unrelated logs as one is t
 of short logs. A simulated cluster compares repairs with a plain model, on replicas and on storage
 of its own, while messages are lost, late and repeated, leaders change and catch-ups are
 interrupted. Another simulation does that for transfers, with restarts, replaced snapshots and a
-follower that commits and compacts. Scripts time large transfers and measure their messages, and
+follower that commits and compacts. A follower that saves as "What goes in one write" says is crashed
+after every write of many short repairs. Scripts time large transfers and measure their messages, and
 release programs that import the package, including the four examples above.
 
 **Checked at run time:** a log, a `Fork`, a `Plan`, a `Patch`, a request, a piece or a transfer is
@@ -373,5 +411,5 @@ checked on every transfer, by SHA-256. With your own storage, it rests on your t
 
 **Not checked:** messages have no checksum, so damage that leaves one consistent goes unnoticed, as
 does any change to a value, or to a snapshot's bytes outside a `Replica`'s transfer. A `Refusal` is
-only a report, and its offsets aren't compared when it's read. Your own storage, and what survives a
-crash, are up to you.
+only a report, and its offsets aren't compared when it's read. Your own storage, and making its
+writes atomic, are up to you.

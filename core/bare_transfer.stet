@@ -9,7 +9,8 @@ import ./request {
 }
 import ./summary { Summary, is_same_log, keeps_committed }
 
-// What the follower has to do to its storage.
+// What the follower has to do to its storage. The summary records all of a call's actions at once,
+// so apart from `store_bytes`, they have to be saved in one atomic write with it.
 pub type Action =
   // Keep the piece's bytes apart from the log, as start..end of the snapshot that's coming. Drop
   // any that were stored from `start` on, as they may have been before a restart.

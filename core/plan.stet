@@ -264,8 +264,9 @@ internal fn Plan.check_fork(self, follower: Summary) fails Refusal {
 }
 
 // Checks the plan, and records its truncation and its snapshot in the follower's summary, whose
-// commit mark rises to the plan's, as far as the log then goes. The catch-up is left to ordinary
-// appends and commits, so that the entries can arrive a few at a time.
+// commit mark rises to the plan's, as far as the log then goes. Both of those steps have to be
+// saved in one atomic write with the summary. The catch-up is left to ordinary appends and commits,
+// so that the entries can arrive a few at a time.
 pub fn Plan.prepare(self, edit follower: Summary) fails Refusal {
   spec before = old follower
 

@@ -69,15 +69,12 @@ fn Follower.store_bytes(edit self, start: Offset, bytes: [u8]) {
   @end_write()
 }
 
-// Saves the summary atomically with each truncation, installation and append.
+// One write has the summary, and every action that the summary has recorded.
 fn Follower.save_log(edit self, actions: [Action], values: [Int]) {
   @saved.disk.summary = @summary
-  if actions.is_empty() { @end_write() }
-  for action in actions {
-    cut = @saved.disk.take_actions([action], edit @saved.places[@place], [], values)
-    @saved.abandoned.append(cut)
-    @end_write()
-  }
+  cut = @saved.disk.take_actions(actions, edit @saved.places[@place], [], values)
+  @saved.abandoned.append(cut)
+  @end_write()
 }
 
 fn Follower.save(edit self, transfer: BareTransfer, actions: [Action], values: [Int]) {
