@@ -215,6 +215,13 @@ test "a crash after any one write loses nothing, and a new repair finishes the j
   }
 }
 
+test "a follower is repaired even if its finished transfer was saved, and its log wasn't" {
+  case = usual_case(Habits { way: :transfer }, compacted: 0)
+  writes = case.first_run()
+  finished = writes.last_where(saved => saved.transfer is not none) else panic("it was saved")
+  _ = case.restart(Saved { ..finished, disk: case.follower.disk(), abandoned: [] })
+}
+
 // Adds up to three entries, whose epochs only differ from the last one's if they're `own`.
 fn grow(edit rng: random.Rng, take entries: List<Entry<Int>>, own: Epoch) -> List<Entry<Int>> {
   for _ in 0..rng.below(4) {

@@ -196,6 +196,21 @@ test "a transfer with nothing to fetch is finished at its start" {
   expect pair.status() == finished and pair.follower == pair.leader
 }
 
+test "a transfer that's finished doesn't look at the log, and a new search repairs that" {
+  var pair = Pair.new("1a 1x", "1a 2b 2c")
+  old_log = copy pair.follower
+  _ = pair.start()
+  pair.finish()
+
+  pair.follower = old_log
+  pair.restart()
+  expect pair.status() == finished and pair.follower.entries() == entries_of("1a 1x")
+
+  expect pair.steps() == "truncate 1..2, catch up on 1..3"
+  expect pair.start() == [] and pair.step() == ("1..3", entries_of("1x"))
+  expect pair.follower == pair.leader
+}
+
 test "unrelated logs are refused before any piece" {
   var pair = Pair.new("1a 1x 3c", "1a 2b 3c")
   before = copy pair.follower
