@@ -24,7 +24,8 @@ fn Model.disk(self) -> Disk {
 type Way = transfer | prepared_plan
 
 // When a transfer is saved. One that's only saved `seldom` can fall several pieces behind its log.
-type Timing = with_log | after_log | seldom
+// README.md advises against `before_log`, but a restart has to recover from that too.
+type Timing = with_log | after_log | seldom | before_log
 
 // The choices that README.md leaves to the follower.
 data Habits {
@@ -78,6 +79,7 @@ fn Follower.save_log(edit self, actions: [Action], values: [Int]) {
 }
 
 fn Follower.save(edit self, transfer: BareTransfer, actions: [Action], values: [Int]) {
+  if @habits.timing == :before_log { @save_transfer(transfer) }
   if @habits.timing == :with_log { @saved.transfer = (transfer, @place) }
   @save_log(actions, values)
   if @habits.timing == :after_log or (@habits.timing == :seldom and @writes.size % 5 == 0) {
