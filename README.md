@@ -195,6 +195,9 @@ Requests, pieces and transfers can be written as JSON or bytes.
 - **Save as often as you care to.** A restart goes on from the last save. A transfer holds its plan,
   and a `Replica`'s also holds the snapshot's bytes so far, so saving after every piece is costly.
 - **Once it's finished,** save the log, and then drop the transfer.
+- **If a transfer is already finished when it's read back after a crash, drop it and search again.**
+  "Finished" doesn't look at the log, on either kind of storage. It only means that the last piece
+  was taken, perhaps by a log that was never saved.
 
 ### With your own storage
 A `BareTransfer` works on summaries, and never sees a value or a snapshot's bytes. It tells the

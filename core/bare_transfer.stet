@@ -75,6 +75,7 @@ pub fn BareTransfer.start(take plan: Plan, edit follower: Summary) -> (BareTrans
   (transfer, actions)
 }
 
+// This doesn't look at the log, so after a crash it doesn't show that the log was saved.
 pub fn BareTransfer.is_finished(self) -> Bool {
   @position is :entries(start) and start == @plan.leader_end
 }

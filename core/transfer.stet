@@ -39,8 +39,10 @@ pub type Transfer { internal readonly bare: BareTransfer, internal readonly byte
 pub Transfer is Json, Bytes
 
 pub fn Transfer.plan(self) -> read Plan { @bare.plan }
-pub fn Transfer.is_finished(self) -> Bool { @bare.is_finished() }
 pub fn Transfer.entries_left(self) -> Offset { @bare.entries_left() }
+
+// This doesn't look at the log, so after a crash it doesn't show that the log was saved.
+pub fn Transfer.is_finished(self) -> Bool { @bare.is_finished() }
 
 // The bytes of the snapshot that have yet to come. That's unknown until its first piece has.
 pub fn Transfer.bytes_left(self) -> Offset? { @bare.bytes_left() }

@@ -129,7 +129,9 @@ fn Follower.fetch_pieces(edit self, take transfer: BareTransfer, leader: Disk) {
 fn Follower.resume(edit self, leader: Disk) -> Bool {
   (transfer, place) = @saved.transfer else return false
   @place = place
-  var is_repaired = true
+
+  // One that's already finished says nothing of the log that was saved.
+  var is_repaired = not transfer.is_finished()
   @fetch_pieces(sent(transfer), leader) catch :stale { is_repaired = false }
   @drop_transfer()
   is_repaired
