@@ -4,6 +4,7 @@ import diverged {
   Answer, Fork, Patch, Plan, Question, Refusal, Replica, Search, Summary, plan_repair,
 }
 import json
+import ./repair { log_of }
 
 fn old_leader() -> Replica<Text> {
   var log = Replica<Text>.new()
@@ -220,6 +221,18 @@ test "a log and a summary that an earlier version saved as bytes still open" {
   log = "83b7572ea1abed{summary}426162a2029491bdf4416303416403"
   expect bytes.try_decode<Summary>(codec.from_hex(summary) else []) == new_leader().summary
   expect bytes.try_decode<Replica<Text>>(codec.from_hex(log) else []) == new_leader()
+}
+
+test "a log that's compacted twice saves no dropped entry, and saves as an earlier version did" {
+  var log = log_of("1a 1b 2c 2d", committed: 3)
+  log.compact(2, "r", keep: 1)
+  log.compact(3, "s", keep: 1)
+  earlier = `{"summary":{"history":{"runs":[{"epoch":1,"start":0,"end":2},`
+    + `{"epoch":2,"start":2,"end":4}]},"retained_from":2,"snapshot_end":3,"committed":3},`
+    + `"snapshot":"cw==","entries":[{"epoch":2,"value":"c"},{"epoch":2,"value":"d"}]}`
+  expect json.encode(log) == earlier
+  expect json.decode<Replica<Text>>(earlier) == log
+  expect bytes.encode(log) == bytes.encode(json.decode<Replica<Text>>(earlier))
 }
 
 test "a log is rejected if its entries don't fit its summary" {
