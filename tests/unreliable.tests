@@ -133,6 +133,8 @@ fn World.run(edit self, event: Event) {
     :answer(age) => if @requests.get(@requests.size - 1 - age) is some(sent) { @answer(copy sent) }
     :deliver(age) => if @pieces.get(@pieces.size - 1 - age) is some(piece) { @deliver(copy piece) }
     :restart => if edit @transfer is some((download, _)) {
+      // A log that's read back has never had the entries that this one has dropped.
+      expect @follower.log.read_back() == @follower.log and @leader.log.read_back() == @leader.log
       (@follower.log, download) = (@follower.log.read_back(), download.read_back())
     }
   }
