@@ -29,6 +29,35 @@ fn main() {
 Offsets count from 0, and a range leaves out its end. For a longer story, with a snapshot and a
 refusal, see the program in demo/main.stet.
 
+## Reading and compacting
+`log.get(offset)` reads one entry. `log.entries` is a `Deque` of all those that are retained, and the
+first is at `log.summary.retained_from`. You can loop over it, index it or `map` it. If you need a
+`List` or a slice, `log.entries.into_list()` makes a copy.
+
+```stet
+import logs/diverged { Replica }
+
+fn main() {
+  var log = Replica<Text>.new()
+  for value in ["a", "b", "c", "d"] { log.append(1, value) }
+  log.commit(3)
+  log.compact(3, "abc", keep: 1)  // A snapshot of 0..3. The entries from 2 on are kept.
+
+  for i, entry in log.entries { Console.print("{entry.value} at {log.summary.retained_from + i}") }
+}
+```
+
+    c at 2
+    d at 3
+
+Compacting takes time for the entries that it drops and the snapshot that it stores, however many
+entries are kept. It frees the dropped values at once, and later entries reuse their places. Writing
+a log as JSON or bytes makes a temporary copy of its entries.
+
+A log is written just as it was when `entries` was a `List`. If your program recorded that type with
+`stet accept`, `stet check` asks you once to confirm it, with a command that ends in `Replica:same`.
+That's safe to run.
+
 ## Between two servers
 `repair_from` makes these calls, which you can spread over a network as the demo shows.
 
@@ -404,7 +433,7 @@ of its own, while messages are lost, late and repeated, leaders change and catch
 interrupted. Another simulation does that for transfers, with restarts, replaced snapshots and a
 follower that commits and compacts. A follower that saves as "What goes in one write" says is crashed
 after every write of many short repairs. Scripts time large transfers and measure their messages, and
-release programs that import the package, including the four examples above.
+release programs that import the package, including the five examples above.
 
 **Checked at run time:** a log, a `Fork`, a `Plan`, a `Patch`, a request, a piece or a transfer is
 rejected when it's read if its offsets, sizes or epochs contradict each other, and so is an empty

@@ -32,21 +32,21 @@ pub fn Replica.patch_for(self, fork: Fork) -> Patch<T> fails Refusal {
   plan = Plan.new(@summary, fork)
   Patch {
     snapshot: if plan.snapshot is none { none } else { @snapshot },
-    entries: @entries.last_items(plan.catch_up_count()),
+    entries: deques.last_items(@entries, plan.catch_up_count()),
     plan,
   }
 }
 
 // The entries that a plan would abandon, so that they can be saved or looked at before it's
 // applied.
-pub fn Replica.abandoned_by(self, plan: Plan) -> [Entry<T>] fails Refusal {
+pub fn Replica.abandoned_by(self, plan: Plan) -> List<Entry<T>> fails Refusal {
   claim succeeds == plan.fits(@summary)
   claim if succeeds {
-    identical(result, @entries[plan.fork.shared - @summary.retained_from..])
+    identical(result, @entries.items()[plan.fork.shared - @summary.retained_from..])
   }
 
   plan.check(@summary)
-  @entries.last_items(plan.abandoned_count())
+  deques.last_items(@entries, plan.abandoned_count())
 }
 
 // Carries out the whole of the patch's plan, or none of it. The commit mark rises to the plan's.
@@ -74,13 +74,13 @@ pub fn Replica.apply(edit self, patch: Patch<T>) -> Repair<T> fails Refusal {
     @summary.committed == max(old @summary.committed, patch.plan.leader_committed)
   }
 
-  abandoned = copy @abandoned_by(patch.plan)
+  abandoned = @abandoned_by(patch.plan)
   patch.plan.prepare(edit @summary)
-  @entries.truncate(@summary.retained_count())
+  deques.keep_first(edit @entries, @summary.retained_count())
   if patch.snapshot is some(snapshot) { @snapshot = snapshot }
 
   @summary.extend(patch.plan.catch_up)
-  @entries.extend(patch.entries)
+  deques.extend(edit @entries, patch.entries)
   @summary.raise_mark(patch.plan.leader_committed)
   Repair { plan: patch.plan, abandoned }
 }

@@ -10,6 +10,7 @@ import bytes { Bytes }
 import json { Json }
 import sha256 { Sha256 }
 import ./bare_transfer { BareTransfer }
+import ./deques
 import ./fork { Fork }
 import ./history { AppendError, Epoch, Offset }
 import ./plan { Plan, Refusal, find_checked_fork }
@@ -26,8 +27,8 @@ pub type Replica<T: Owned + Copy> {
   pub readonly summary: Summary,
   // The application's state after the entries before summary.snapshot_end, in its own format.
   pub readonly snapshot: List<u8>,
-  // The entries from summary.retained_from on.
-  pub readonly entries: List<Entry<T>>,
+  // The entries from summary.retained_from on. A Deque drops its first without moving the rest.
+  pub readonly entries: Deque<Entry<T>>,
 }
   claim @entries.size == @summary.end() - @summary.retained_from
   claim every i, entry in @entries { @summary.epoch_at(@summary.retained_from + i) == entry.epoch }
@@ -47,7 +48,7 @@ pub Replica<T: Json> is Json
 pub Replica<T: Bytes<For>> is Bytes
 
 pub fn Replica.new() -> Replica<T> {
-  Replica { summary: Summary.new(), snapshot: [], entries: [] }
+  Replica { summary: Summary.new(), snapshot: [], entries: Deque() }
 }
 
 // Returns none if the entry hasn't been written, or has been compacted away.
@@ -64,11 +65,11 @@ pub fn Replica.get(self, offset: Offset) -> read Entry<T>? {
 pub fn Replica.append(edit self, epoch: Epoch, take value: T) fails AppendError {
   claim if fails { identical(self, old self) }
   claim if succeeds {
-    identical(@entries, old @entries + [Entry { epoch, value: old value }])
+    identical(@entries.items(), old @entries.items() + [Entry { epoch, value: old value }])
   }
 
   @summary.append(epoch)
-  @entries.push(Entry { epoch, value })
+  @entries.push_back(Entry { epoch, value })
 }
 
 // Marks the entries before `end` as committed.
@@ -84,7 +85,6 @@ pub fn Replica.compact(edit self, end: Offset, snapshot: [u8], keep: Offset = 0)
   }
 
   @summary.compact(end, keep)
-  kept = @summary.retained_count()
-  if @entries.size > kept { @entries.remove_range(0, @entries.size - kept) }
+  deques.keep_last(edit @entries, @summary.retained_count())
   @snapshot = snapshot
 }

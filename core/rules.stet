@@ -93,7 +93,7 @@ pub spec fn are_the_unshared<T: Owned + Copy>(
 ) -> Bool {
   first = follower.summary.end() - abandoned.size
   abandoned.size <= follower.entries.size
-    and identical(abandoned, follower.entries[follower.entries.size - abandoned.size..])
+    and identical(abandoned, follower.entries.items()[follower.entries.size - abandoned.size..])
     and every offset in 0..follower.summary.end() {
       share(follower, leader, offset) == (offset < first)
     }

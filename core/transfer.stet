@@ -71,14 +71,14 @@ pub fn Replica.start_transfer(edit self, take plan: Plan) -> (Transfer, List<Ent
   }
 
   claim if succeeds {
-    identical(old @entries, @entries + result.1) and @snapshot == old @snapshot
+    identical(old @entries.items(), @entries.items() + result.1) and @snapshot == old @snapshot
   }
 
   claim if succeeds and result.0.is_finished() { @summary.end() == shared }
 
   (bare, _) = BareTransfer.start(plan, edit @summary)
-  abandoned = if bare.has_cut() { take_abandoned(edit @entries, bare.plan) } else { [] }
-  (Transfer { bare, bytes: [] }, abandoned)
+  abandoned_count = if bare.has_cut() { bare.plan.abandoned_count() } else { 0 }
+  (Transfer { bare, bytes: [] }, deques.take_last(edit @entries, abandoned_count))
 }
 
 // The leader's reply to a follower's request.
@@ -98,7 +98,11 @@ pub fn Replica.piece_for(self, request: Request) -> Piece<T> fails Refusal {
     :snapshot(part) => Piece { bytes: part_of(@snapshot, part.start, part.end), entries: [], bare }
     :entries(part) => {
       first = @summary.retained_from
-      Piece { bytes: [], entries: part_of(@entries, part.start - first, part.end - first), bare }
+      Piece {
+        bytes: [],
+        entries: deques.slice(@entries, part.start - first, part.end - first),
+        bare,
+      }
     }
   }
 }
@@ -126,7 +130,10 @@ pub fn Replica.receive(edit self, edit transfer: Transfer, piece: Piece<T>) -> L
   claim if succeeds and not (was_uncut and transfer.bare.has_cut()) { result.is_empty() }
   claim if succeeds and was_uncut and transfer.bare.has_cut() {
     plan.fits(before.summary)
-      and identical(result, before.entries[plan.fork.shared - before.summary.retained_from..])
+      and identical(
+        result,
+        before.entries.items()[plan.fork.shared - before.summary.retained_from..],
+      )
   }
 
   // A snapshot's bytes are collected in order, and installed once they're all there and match
@@ -183,7 +190,7 @@ pub fn Replica.receive(edit self, edit transfer: Transfer, piece: Piece<T>) -> L
 
   var abandoned = List<Entry<T>>()
   if transfer.bare.has_cut() and not had_cut {
-    abandoned = take_abandoned(edit @entries, transfer.bare.plan)
+    abandoned = deques.take_last(edit @entries, transfer.bare.plan.abandoned_count())
     if piece.bare is :snapshot(_) {
       @snapshot = replace(edit transfer.bytes, [])
       @entries.clear()
@@ -201,14 +208,7 @@ pub fn Replica.receive(edit self, edit transfer: Transfer, piece: Piece<T>) -> L
     @summary.epoch_at(@summary.retained_from + @entries.size + i) == entry.epoch
   }
 
-  @entries.extend(piece.entries)
-  abandoned
-}
-
-fn take_abandoned<T: Owned + Copy>(edit entries: List<Entry<T>>, plan: Plan) -> List<Entry<T>> {
-  count = plan.abandoned_count()
-  abandoned = copy entries.last_items(count)
-  entries.truncate(entries.size - abandoned.size)
+  deques.extend(edit @entries, piece.entries)
   abandoned
 }
 

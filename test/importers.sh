@@ -26,7 +26,7 @@ shown() {
     seen == n && !inside && sub(/^    /, "")' "$package/README.md"
 }
 
-for n in 1 2 3 4; do
+for n in 1 2 3 4 5; do
   example $n | release_and_run > printed
   shown $n | diff - printed
 done

@@ -73,7 +73,10 @@ fn main() {
 
   // The follower shares a quarter of a million epochs.
   var follower = Replica<Text>.new()
-  for entry in leader.entries[..million / 4] { follower.append(entry.epoch, entry.value) }
+  for entry in leader.entries.into_list()[..million / 4] {
+    follower.append(entry.epoch, entry.value)
+  }
+
   check_trailing_mark(follower.summary, leader.summary)
 
   // Now it needs a snapshot of 100 MB.

@@ -67,9 +67,9 @@ pub fn Log.snapshot(self) -> [u8] {
   }
 }
 
-pub fn Log.entries(self) -> [Entry<Int>] {
+pub fn Log.entries(self) -> List<Entry<Int>> {
   match self {
-    :replica(log) => log.entries
+    :replica(log) => log.entries.into_list()
     :disk(disk) => disk.entries
   }
 }

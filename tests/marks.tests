@@ -14,7 +14,7 @@ test "a patch passes the leader's mark on, which allows a compaction and protect
     follower.apply(fetch_patch(follower, leader))
   }
 
-  expect repair.abandoned == log_of("1x").entries and follower.summary.committed == 3
+  expect repair.abandoned == log_of("1x").entries.into_list() and follower.summary.committed == 3
 
   expect follower.compact(4, "abcd") fails OutOfRange { offset: 4, highest: 3, .. }
   follower.compact(3, "abc")

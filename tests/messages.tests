@@ -266,7 +266,7 @@ test "a patch with any one byte changed is rejected, refused, or spares the comm
 
       applied += 1
       expect follower.summary.epoch_at(0) == 1 and follower.summary.committed >= 1
-      expect repair.abandoned == old_leader().entries[1..]
+      expect repair.abandoned == old_leader().entries.into_list()[1..]
     }
   }
 

@@ -13,7 +13,7 @@ test "a returning leader gives up the entries that nobody else saw" {
   leader = log_of("1a 1b 3c")
   repair = follower.repair_from(leader)
   expect repair.plan.steps() == [:truncate(2, 4), :catch_up(2, 3)]
-  expect repair.abandoned == log_of("1x 2y").entries
+  expect repair.abandoned == log_of("1x 2y").entries.into_list()
   expect follower.entries == leader.entries
 }
 
@@ -21,7 +21,7 @@ test "shared entries that a snapshot replaces don't count as abandoned" {
   var follower = log_of("1a 1b 1x"), leader = log_of("1a 1b 2c 2d")
   leader.commit(3)
   leader.compact(3, "abc")
-  expect follower.repair_from(leader).abandoned == log_of("1x").entries
+  expect follower.repair_from(leader).abandoned == log_of("1x").entries.into_list()
   expect follower.snapshot.utf8() == "abc" and follower.entries == log_of("2d").entries
   expect follower.summary.committed == 3
 }
@@ -37,7 +37,7 @@ test "a follower that has compacted more than the leader keeps its own snapshot"
 test "the abandoned entries can be inspected before anything is cut" {
   follower = log_of("1a 1x")
   plan = plan_repair(follower.summary, log_of("1a 2b").summary)
-  expect follower.abandoned_by(plan) == log_of("1x").entries
+  expect follower.abandoned_by(plan) == log_of("1x").entries.into_list()
 }
 
 test "a patch that arrives twice doesn't cut what came after it" {

@@ -56,6 +56,7 @@ test "a snapshot that's stored again with the same bytes doesn't disturb a trans
   var transfer = transfer_for(follower, leader)
   _ = follower.receive(edit transfer, fetch(transfer, leader))
   leader.compact(4, "01234567")
-  expect follower.receive(edit transfer, fetch(transfer, leader)) == log_of("1x").entries
+  expect follower.receive(edit transfer, fetch(transfer, leader))
+    == log_of("1x").entries.into_list()
   expect follower.snapshot.utf8() == "01234567"
 }

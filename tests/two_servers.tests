@@ -62,7 +62,7 @@ test "related logs need no more questions when their shared epochs are compacted
   expect exchange(follower.summary, leader.summary).questions == 2
   repair = follower.apply(fetch_patch(follower, leader))
   expect repair.plan.steps().map(step => "{step}") == ["truncate 3..4", "catch up on 3..5"]
-  expect repair.abandoned == log_of("4d").entries
+  expect repair.abandoned == log_of("4d").entries.into_list()
 }
 
 // Every log that has at most `max_size` entries, from the epochs 1 to 4.
