@@ -200,7 +200,10 @@ pub fn Log.start_transfer(edit self, plan: Plan) -> (Download, List<Entry<Int>>)
   }
 }
 
-pub fn Log.piece_for(self, request: Request) -> Parcel fails Refusal {
+pub data Limits { entries: Limit, bytes: Limit }
+
+// A leader has no call to which it can give its own limits.
+pub fn Log.piece_for(self, request: Request, _own: Limits? = none) -> Parcel fails Refusal {
   match self {
     :replica(log) => :replica(log.piece_for(request))
     :disk(disk) => {

@@ -1,8 +1,9 @@
 // Worked examples of transfers. Each runs on replicas and on storage of the servers' own, with
-// limits of 2 entries and 4 bytes, and each message is written out and read back.
+// limits of 2 entries and 4 bytes unless it gives others. Each message is written out and read
+// back.
 
 import diverged { Entry, Epoch, Offset, Plan, Replica, Request, plan_repair }
-import ./logs { Disk, Download, Log, Parcel, Status }
+import ./logs { Disk, Download, Limits, Log, Parcel, Status }
 import ./two_servers { sent }
 
 const finished = Status { is_finished: true }
@@ -21,7 +22,13 @@ fn Log.commit_and_compact(edit self, end: Offset, state: Str) {
   @compact(end, state, 0)
 }
 
-type Pair { follower: Log, leader: Log, download: Download? = none }
+type Pair {
+  follower: Log,
+  leader: Log,
+  download: Download? = none,
+  asked: Limits = Limits { entries: 2, bytes: 4 },
+  leader_limits: Limits? = none,
+}
 
 fn Pair.new(follower: Str = "1a 1x 1y", leader: Str = "1a 2b 2c 2d 2e 2f") -> Pair {
   empty = each(Log.replica(Replica.new()), Log.disk(Disk {}))
@@ -43,8 +50,8 @@ fn Pair.start(edit self) -> List<Entry<Int>> {
 fn Pair.status(self) -> Status? { @download.map(download => download.status()) }
 
 fn Pair.fetch(self) -> Parcel {
-  request = @download?.request(2, 4) else panic("no transfer is under way")
-  @leader.piece_for(sent(request)).read_back()
+  request = @download?.request(@asked.entries, @asked.bytes) else panic("no transfer is under way")
+  @leader.piece_for(sent(request), @leader_limits).read_back()
 }
 
 fn Pair.receive(edit self, parcel: Parcel) -> List<Entry<Int>> {
@@ -60,9 +67,14 @@ fn Pair.step(edit self) -> (Text, List<Entry<Int>>) {
   (shown, @receive(parcel))
 }
 
-fn Pair.finish(edit self) {
-  while @status() != finished { _ = @step() }
+// Finishes the transfer, and returns each piece's bytes or else its range.
+fn Pair.pieces(edit self) -> Text {
+  var shown = List<Text>()
+  while @status() != finished { shown.push(@step().0) }
+  shown.join(" ")
 }
+
+fn Pair.finish(edit self) { _ = @pieces() }
 
 fn Pair.restart(edit self) {
   @follower = @follower.read_back()
@@ -302,4 +314,38 @@ test "a late piece's mark doesn't commit later entries, which its sender may nev
 
   expect pair.receive(earlier.fetch()) == [] and pair.mark() == 2
   expect pair.marks() == [2]
+}
+
+test "a piece has as many entries as the lower of the follower's limit and the leader's" {
+  (asked, has_limits, pieces) =
+    each((100, true, "0..2 2..4 4..5"), (1, true, "0..1 1..2 2..3 3..4 4..5"), (100, false, "0..5"))
+
+  var pair = Pair.new("", "1a 1b 1c 1d 1e")
+  pair.asked.entries = asked
+  if has_limits { pair.leader_limits = Limits { entries: 2, bytes: 1 } }
+  expect pair.start() == [] and pair.pieces() == pieces and pair.follower == pair.leader
+}
+
+// The follower asks for 1,000 bytes at a time, and the leader only sends 4.
+fn limited_by_leader() -> Pair {
+  var pair = Pair.new("", "1a 1b 1c")
+  pair.leader.commit_and_compact(2, "0123456789")
+  pair.asked.bytes = 1000
+  pair.leader_limits = Limits { entries: 2, bytes: 4 }
+  expect pair.start() == []
+  pair
+}
+
+test "a leader's limit splits a snapshot that the follower would take whole" {
+  var pair = limited_by_leader()
+  expect pair.pieces() == "0123 4567 89 2..3" and pair.follower == pair.leader
+}
+
+test "a snapshot that's split by the leader's limit is stale if it's replaced" {
+  var pair = limited_by_leader()
+  empty = copy pair.follower
+  expect pair.step() == ("0123", [])
+  pair.leader.compact(2, "abcdefghij", 0)
+  expect pair.finish() fails :stale
+  expect pair.follower == empty and empty.summary().end() == 0
 }
