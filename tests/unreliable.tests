@@ -4,7 +4,7 @@
 
 import diverged { Entry, Epoch, Limit, Offset, Refusal, Replica, Request, plan_repair }
 import random
-import ./logs { Disk, Download, Log, Parcel, Status }
+import ./logs { Disk, Download, Limits, Log, Parcel, Status }
 
 type Few = Int where 0 <= it <= 3
 type Age = Int where 0 <= it < 20
@@ -20,8 +20,8 @@ type Event =
   | fail_over(Few)
   | start
   | request(Few)
-  // These two count back from the newest message.
-  | answer(Age)
+  // These two count back from the newest message. The leader may give limits of its own.
+  | answer(Age, own: Limits?)
   | deliver(Age)
   | restart
 
@@ -130,7 +130,9 @@ fn World.run(edit self, event: Event) {
       request = download.request(extra + 1, extra % 2 + 1) else return
       @requests.push(Sent { request, limit, expected })
     }
-    :answer(age) => if @requests.get(@requests.size - 1 - age) is some(sent) { @answer(copy sent) }
+    :answer(age, own) => if @requests.get(@requests.size - 1 - age) is some(sent) {
+      @answer(copy sent, own)
+    }
     :deliver(age) => if @pieces.get(@pieces.size - 1 - age) is some(piece) { @deliver(copy piece) }
     :restart => if edit @transfer is some((download, _)) {
       // A log that's read back has never had the entries that this one has dropped.
@@ -177,7 +179,7 @@ fn World.start(edit self) {
   )
 }
 
-fn World.answer(edit self, sent: Sent) {
+fn World.answer(edit self, sent: Sent, own: Limits?) {
   Sent { request, limit, expected } = sent
   (summary, state) = (@leader.log.summary(), @leader.log.snapshot())
   start = expected.next_start()
@@ -190,7 +192,7 @@ fn World.answer(edit self, sent: Sent) {
       summary.retained_from <= start
     }
 
-  parcel = @leader.log.piece_for(request) catch refusal {
+  parcel = @leader.log.piece_for(request, own) catch refusal {
     expect refusal == :stale and (is_replaced or not has_the_rest)
     @outcomes.add(:stale_request)
     return
@@ -198,7 +200,8 @@ fn World.answer(edit self, sent: Sent) {
 
   // A replica may only notice a replaced snapshot at its last piece.
   whole = if is_snapshot { state.size } else { expected.planned.size }
-  expect has_the_rest and parcel.range() == (start, min(start + limit, whole))
+  own_limit = (if is_snapshot { own?.bytes } else { own?.entries }) else limit
+  expect has_the_rest and parcel.range() == (start, min(start + min(limit, own_limit), whole))
   expect not is_replaced or (parcel is :replica(_) and parcel.range().1 < whole)
   @pieces.push(Answered { parcel, sender: @leader, is_snapshot, asked_by: expected })
 }
@@ -293,7 +296,8 @@ fn random_event(edit rng: random.Rng) -> Event {
     20..=23 => :start
     24..=25 => :restart
     26..=43 => :request(few)
-    44..=61 => :answer(age)
+    44..=55 => :answer(age, none)
+    56..=61 => :answer(age, Limits { entries: 1 + rng.below(4), bytes: 1 + rng.below(3) })
     else => :deliver(age)
   }
 }
