@@ -58,7 +58,7 @@ And for the commit mark, with any logs:
 25. A message that's refused or ignored passes no mark on, and nor does a plan that's only checked or
     looked at.
 
-And for saving and compacting:
+And for saving, compacting and the size of a piece:
 
 26. A follower that saves as README.md says has, after a crash at any point, every entry and the
     snapshot that its saved summary says it has.
@@ -66,6 +66,7 @@ And for saving and compacting:
     entries are kept.
 28. Dropped entries don't pile up in memory, can't be read, aren't saved, and don't make equal logs
     differ.
+29. No piece exceeds the follower's limit or the leader's.
 
 ## Other rules
 - `commit` ignores an earlier mark, and one past the log's end is an error.

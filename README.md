@@ -151,7 +151,11 @@ no repair would ever fetch them.
 
 ## A transfer, in pieces
 A transfer carries out a plan piece by piece: first the snapshot, and then the entries. Each request
-gives its own limits, which are at least 1, and a piece holds as much as its limit allows.
+gives its own limits, and the leader can lower them with `request.limited_to`. Limits are at least 1,
+and a piece holds as much as the lower of the two allows.
+
+**`max_bytes` only limits a snapshot's bytes. Values are never measured,** so a piece of 100 entries
+holds 100 MB if each value is 1 MB. Choose `max_entries` by your largest value.
 
 ```stet
 import json
@@ -171,7 +175,8 @@ fn main() {
   // A plan with nothing to fetch is carried out at once, and hands back its abandoned entries here.
   var (transfer, abandoned) = follower.start_transfer(plan)
   while transfer.request(max_entries: 2, max_bytes: 4) is some(request) {
-    piece = leader.piece_for(request)
+    // With no limits of its own, a leader would send as much as any follower asked for.
+    piece = leader.piece_for(request.limited_to(max_entries: 1000, max_bytes: 65_536))
     abandoned.append(follower.receive(edit transfer, piece))
     Console.print("{transfer.bytes_left() else 0} bytes and {transfer.entries_left()} entries left")
 
@@ -246,9 +251,9 @@ fn main() {
 
   var (transfer, actions) = BareTransfer.start(plan_repair(follower, leader), edit follower)
   carry_out(actions)
-  while transfer.request(max_entries: 1500, max_bytes: 65_536) is some(request) {
+  while transfer.request(max_entries: 5000, max_bytes: 65_536) is some(request) {
     // The leader sends this, together with what it reads.
-    piece = request.answer(leader, snapshot)
+    piece = request.limited_to(max_entries: 1500, max_bytes: 1_000_000).answer(leader, snapshot)
     match piece {
       :snapshot(part) => Console.print("leader: read bytes {part.start}..{part.end}")
       :entries(part) => Console.print("leader: read entries {part.start}..{part.end}")

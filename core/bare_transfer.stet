@@ -97,7 +97,7 @@ pub fn BareTransfer.request(self, max_entries: Limit, max_bytes: Limit) -> Reque
   if @is_finished() { return none }
   Request {
     position: @position,
-    limit: if @position is :entries(_) { max_entries } else { max_bytes },
+    limit: @position.limit_among(max_entries, max_bytes),
     plan_end: @plan.leader_end,
     last_epoch: try @plan.epoch_at(@plan.leader_end - 1),
   }

@@ -21,6 +21,11 @@ pub type Position =
   | snapshot(end: Offset, arrived: Arrived?)
   | entries(start: Offset)
 
+// The limit that applies to a piece that starts here.
+internal fn Position.limit_among(self, max_entries: Limit, max_bytes: Limit) -> Limit {
+  if self is :entries(_) { max_entries } else { max_bytes }
+}
+
 // The bytes in start..end of the snapshot of the entries before `snapshot_end`. The last of those
 // entries is of `last_epoch`. Only an empty snapshot has an empty part.
 pub data SnapshotPart {
@@ -76,6 +81,12 @@ pub type Request {
   }
 
 pub Request is Json, Bytes
+
+// The same request, for no more than a leader is willing to send in one piece. `max_bytes` only
+// limits a snapshot's bytes, since values are never measured.
+pub fn Request.limited_to(self, max_entries: Limit, max_bytes: Limit) -> Request {
+  Request { ..self, limit: min(@limit, @position.limit_among(max_entries, max_bytes)) }
+}
 
 // Says what the leader has to read and send. `snapshot` describes the one that it has now. The
 // leader keeps no state for a transfer, so a request can be sent again if its piece is lost.

@@ -15,14 +15,21 @@ fn long_log() -> Replica<Text> {
   log
 }
 
-fn check_transfer(take follower: Replica<Text>, leader: Replica<Text>, expected_pieces: Int) {
+// The follower asks for up to `asked_bytes`, but the leader sends no more than 10,000.
+fn check_transfer(
+  take follower: Replica<Text>,
+  leader: Replica<Text>,
+  expected_pieces: Int,
+  asked_bytes: Limit = 10_000,
+) {
   started = Clock.monotonic()
   var (transfer, _) = follower.start_transfer(plan_repair(follower.summary, leader.summary))
   var pieces = 0
-  while transfer.request(max_entries: 100, max_bytes: 10_000) is some(request) {
+  while transfer.request(max_entries: 100, max_bytes: asked_bytes) is some(request) {
     asked = bytes.encode(request)
     heard = bytes.try_decode<Request>(asked) else panic("the request can't be read")
-    reply = bytes.encode(leader.piece_for(heard))
+    reply =
+      bytes.encode(leader.piece_for(heard.limited_to(max_entries: million, max_bytes: 10_000)))
     piece = bytes.try_decode<Piece<Text>>(reply) else panic("the piece can't be read")
     _ = follower.receive(edit transfer, piece)
 
@@ -84,4 +91,5 @@ fn main() {
   leader.compact(million / 2, List.filled_by(100 * million, n => u8.wrap(n)))
   check_bare_transfer(follower.summary, leader.summary)
   check_transfer(follower, leader, expected_pieces: 15_000)
+  check_transfer(follower, leader, expected_pieces: 15_000, asked_bytes: Int.max_value())
 }

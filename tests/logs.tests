@@ -202,8 +202,8 @@ pub fn Log.start_transfer(edit self, plan: Plan) -> (Download, List<Entry<Int>>)
 
 pub data Limits { entries: Limit, bytes: Limit }
 
-// A leader has no call to which it can give its own limits.
-pub fn Log.piece_for(self, request: Request, _own: Limits? = none) -> Parcel fails Refusal {
+pub fn Log.piece_for(self, asked: Request, own: Limits? = none) -> Parcel fails Refusal {
+  request = if own is some(most) { asked.limited_to(most.entries, most.bytes) } else { asked }
   match self {
     :replica(log) => :replica(log.piece_for(request))
     :disk(disk) => {
