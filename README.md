@@ -392,9 +392,10 @@ For such logs, in a `BareTransfer`, if nothing else changes the follower's summa
 - Only the summary's mark changes until the cut, which is when the plan's truncation and snapshot
   are carried out. From then on it has a prefix of the plan's epochs, and lacks just the entries
   that are left.
-- If the leader has what's still needed, the next piece is taken, and is as large as its limit
-  allows. The mark then moves exactly as "When the commit mark moves" says. That a `Replica` takes
-  the piece too, and that its mark keeps up with the sender's, is only tested.
+- If the leader has what's still needed, the next piece is taken, and is as large as the follower's
+  limit and any of the leader's allow. The mark then moves exactly as "When the commit mark moves"
+  says. That a `Replica` takes the piece too, and that its mark keeps up with the sender's, is only
+  tested.
 
 For any logs and any message that can be read:
 - If `repair_from` succeeds, the two logs have the same end and epochs. A plan from `plan_repair`
@@ -407,6 +408,8 @@ For any logs and any message that can be read:
   while the follower's epochs differ from its plan's.
 - A piece that doesn't start where the follower has got to changes nothing. The cut is made once,
   and the abandoned entries are handed back only then.
+- A `Replica`'s piece for a request that it has limited has no more entries or snapshot bytes than
+  either side's limits allow.
 - A snapshot is only installed when its pieces have followed each other from its first byte to its
   last, all with the same size and tag.
 - No call takes back a commit, or changes a committed entry's epoch, or its value while a `Replica`

@@ -5,8 +5,8 @@ import ./core/rules
 import ./core/search { find_fork }
 import ./core/summary { keeps_committed }
 import ./diverged {
-  BareTransfer, Entry, Fork, Limit, Offset, OutOfRange, Patch, Plan, Refusal, Repair, Replica,
-  Request, SnapshotId, Summary, Transfer,
+  BareTransfer, Entry, Fork, Limit, Offset, OutOfRange, Patch, Piece, Plan, Refusal, Repair,
+  Replica, Request, SnapshotId, Summary, Transfer,
 }
 
 // Over a network, a fork can come from stale answers, from two leaders, or from an older state of
@@ -193,17 +193,22 @@ pub fn receive_any_piece(
   abandoned
 }
 
+pub data Limits { entries: Limit, bytes: Limit }
+
 // Those rules would allow every piece to be refused. This shows that the next one is taken, and is
-// as large as its limit allows, whatever else the leader has appended, committed or compacted.
+// as large as the follower's limit and any of the leader's allow, whatever else the leader has
+// appended, committed or compacted.
 pub fn fetch_next_piece(
   edit follower: Summary,
   edit transfer: BareTransfer,
   leader: Summary,
   snapshot: SnapshotId,
-  max_entries: Limit,
-  max_bytes: Limit,
+  asked: Limits,
+  own: Limits?,
 ) fails Refusal {
   spec before = old transfer
+  spec max_entries = min(asked.entries, (own else asked).entries)
+  spec max_bytes = min(asked.bytes, (own else asked).bytes)
   spec is_undisturbed =
     before.is_in_step_with(old follower) and before.can_go_on_with(leader, snapshot)
 
@@ -223,8 +228,27 @@ pub fn fetch_next_piece(
     follower.committed == max((old follower).committed, min(sent, follower.end()))
   }
 
-  request = transfer.request(max_entries, max_bytes) else return
+  var request = transfer.request(asked.entries, asked.bytes) else return
+  if own is some(most) { request = request.limited_to(most.entries, most.bytes) }
   _ = transfer.receive(request.answer(leader, snapshot), edit follower)
+}
+
+// Whatever a follower asks, a leader with limits copies no more than either of them allows.
+pub fn answer_within(leader: Replica<Text>, request: Request, own: Limits) -> Piece<Text>
+    fails Refusal {
+  claim if succeeds {
+    result.entries.size <= own.entries and result.bytes.size <= own.bytes
+  }
+
+  claim every transfer: Transfer {
+    every asked: Limits {
+      if succeeds and transfer.request(asked.entries, asked.bytes) == request {
+        result.entries.size <= asked.entries and result.bytes.size <= asked.bytes
+      }
+    }
+  }
+
+  leader.piece_for(request.limited_to(own.entries, own.bytes))
 }
 
 // A server with storage of its own. That's a list of every entry's value, whose first items stand

@@ -33,9 +33,11 @@ test "the paths that are proved for a transfer run, with and without a snapshot"
   var (transfer, abandoned) =
     start_at_any_fork(edit follower, leader, find_fork(summary, leader.summary))
   var (bare, _) = BareTransfer.start(transfer.plan(), edit summary)
+  (snapshot, ones) = (SnapshotId { size: 2, tag: [] }, Limits { entries: 1, bytes: 1 })
   while transfer.request(1, 1) is some(request) {
     abandoned.append(receive_any_piece(edit follower, edit transfer, leader, leader, request))
-    fetch_next_piece(edit summary, edit bare, leader.summary, SnapshotId { size: 2, tag: [] }, 1, 1)
+    fetch_next_piece(edit summary, edit bare, leader.summary, snapshot, ones, ones)
+    expect answer_within(leader, request, ones) == leader.piece_for(request)
     expect summary == follower.summary
   }
 

@@ -84,7 +84,7 @@ pub Request is Json, Bytes
 
 // The same request, for no more than a leader is willing to send in one piece. `max_bytes` only
 // limits a snapshot's bytes, since values are never measured.
-pub fn Request.limited_to(self, max_entries: Limit, max_bytes: Limit) -> Request {
+pub fn Request.limited_to(take self, max_entries: Limit, max_bytes: Limit) -> Request {
   Request { ..self, limit: min(@limit, @position.limit_among(max_entries, max_bytes)) }
 }
 
