@@ -426,8 +426,10 @@ For any logs and any message that can be read:
 - No call panics, short of running out of memory. But passing a negative number as an `Offset`, or
   less than 1 as a `Limit`, panics in the caller.
 
-With a `BareTransfer`, these rules are about the summary. **That its actions do the same to your
-storage is only tested,** including which entries they tell you to truncate and append.
+With a `BareTransfer`, these rules are about the summary. It's also proved that if your entries and
+snapshot are at the offsets that the summary gives, they still are once you've taken all of a call's
+actions. **That they then hold the right values and bytes is only tested,** and so is recovering from
+a crash, during a transfer or a prepared plan.
 
 The rules are stated in core/rules.stet, proved.stet, core/question_bound.stet and on the calls of a
 transfer. They're proved for a `Replica` of Int, or of Text in proved.stet, and the code never looks
@@ -440,8 +442,9 @@ of short logs. A simulated cluster compares repairs with a plain model, on repli
 of its own, while messages are lost, late and repeated, leaders change and catch-ups are
 interrupted. Another simulation does that for transfers, with restarts, replaced snapshots and a
 follower that commits and compacts. A follower that saves as "What goes in one write" says is crashed
-after every write of many short repairs. Scripts time large transfers and measure their messages, and
-release programs that import the package, including the five examples above.
+after every write of many short repairs. Scripts time large transfers and frequent compactions,
+measure messages, and release programs that import the package, including the five examples above.
+slow/memory.stet measures the memory of a log that keeps compacting, and is run by hand.
 
 **Checked at run time:** a log, a `Fork`, a `Plan`, a `Patch`, a request, a piece or a transfer is
 rejected when it's read if its offsets, sizes or epochs contradict each other, and so is an empty

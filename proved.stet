@@ -5,8 +5,8 @@ import ./core/rules
 import ./core/search { find_fork }
 import ./core/summary { keeps_committed }
 import ./diverged {
-  BareTransfer, Entry, Fork, Limit, Offset, OutOfRange, Patch, Piece, Plan, Refusal, Repair,
-  Replica, Request, SnapshotId, Summary, Transfer,
+  Action, BarePiece, BareTransfer, Entry, Fork, Limit, Offset, OutOfRange, Patch, Piece, Plan,
+  Refusal, Repair, Replica, Request, SnapshotId, Summary, Transfer,
 }
 
 // Over a network, a fork can come from stale answers, from two leaders, or from an older state of
@@ -249,6 +249,51 @@ pub fn answer_within(leader: Replica<Text>, request: Request, own: Limits) -> Pi
   }
 
   leader.piece_for(request.limited_to(own.entries, own.bytes))
+}
+
+// What a follower's own storage holds: the entries in first..end, and a snapshot.
+spec data Stored { first: Int, end: Int, snapshot_end: Int }
+
+spec fn stored_for(summary: Summary) -> Stored {
+  Stored { first: summary.retained_from, end: summary.end(), snapshot_end: summary.snapshot_end }
+}
+
+// The storage after these actions, or none if one of them can't be taken.
+spec fn stored_after(actions: [Action], before: Stored) -> Stored? {
+  last = actions.last() else return before
+  now = try stored_after(actions[..actions.size - 1], before)
+  match last {
+    :store_bytes(_, _) => now
+    :truncate(start, end) => if now.first <= start <= end and end == now.end {
+      Stored { ..now, end: start }
+    } else {
+      none
+    }
+    :install_snapshot(end) => Stored { first: end, end, snapshot_end: end }
+    :append(start, end) => if start == now.end { Stored { ..now, end } } else { none }
+  }
+}
+
+// README.md has a follower save all of a call's actions in one write with its summary. These two
+// show that if its storage had what the summary said before that write, it does afterward.
+pub fn start_and_save(edit follower: Summary, plan: Plan) -> List<Action> fails Refusal {
+  claim if succeeds {
+    stored_after(result, stored_for(old follower)) == stored_for(follower)
+  }
+
+  BareTransfer.start(plan, edit follower).1
+}
+
+pub fn receive_and_save(
+  edit follower: Summary,
+  edit transfer: BareTransfer,
+  piece: BarePiece,
+) -> List<Action> fails Refusal {
+  claim if succeeds {
+    stored_after(result, stored_for(old follower)) == stored_for(follower)
+  }
+
+  transfer.receive(piece, edit follower)
 }
 
 // A server with storage of its own. That's a list of every entry's value, whose first items stand

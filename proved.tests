@@ -43,3 +43,15 @@ test "the paths that are proved for a transfer run, with and without a snapshot"
 
   expect abandoned == [Entry { epoch: 1, value: "x" }] and follower.entries == leader.entries
 }
+
+test "the paths that are proved for one write run" {
+  var follower = server_of("1a 1x").summary
+  leader = server_of("1a 2b 2c").summary
+  plan = Plan.new(leader, find_fork(follower, leader))
+  expect start_and_save(edit follower, plan) == []
+
+  var (transfer, _) = BareTransfer.start(plan, edit follower)
+  request = transfer.request(2, 4) else panic("there are entries to fetch")
+  piece = request.answer(leader, SnapshotId { size: 0, tag: [] })
+  expect receive_and_save(edit follower, edit transfer, piece) == [:truncate(1, 2), :append(1, 3)]
+}
