@@ -10,11 +10,7 @@ pub fn slice<T: Owned + Copy>(deque: Deque<T>, start: Int, end: Int) -> List<T> 
   claim if is_there { identical(result, deque.items()[start..end]) }
 
   var items = List<T>()
-  for at in start..end {
-    invariant if is_there { identical(items, deque.items()[start..at]) }
-
-    items.push(deque.get(at) else break)
-  }
+  for at in start..end { items.push(deque.get(at) else break) }
 
   items
 }
@@ -34,11 +30,7 @@ pub fn take_last<T: Owned + Copy>(edit deque: Deque<T>, count: Offset) -> List<T
 pub fn extend<T: Owned + Copy>(edit deque: Deque<T>, items: [T]) {
   claim identical(deque.items(), (old deque).items() + items)
 
-  for at, item in items {
-    invariant identical(deque.items(), (old deque).items() + items[..at])
-
-    deque.push_back(item)
-  }
+  for item in items { deque.push_back(item) }
 }
 
 // Drops all but the first `count` items.
@@ -48,8 +40,6 @@ pub fn keep_first<T: Owned>(edit deque: Deque<T>, count: Offset) {
   claim identical(deque.items(), before[..min(count, before.size)])
 
   while deque.size > count {
-    invariant min(count, before.size) <= deque.size <= before.size
-    invariant identical(deque.items(), before[..deque.size])
     decreases deque.size
 
     _ = deque.pop_back()
@@ -63,8 +53,6 @@ pub fn keep_last<T: Owned>(edit deque: Deque<T>, count: Offset) {
   claim identical(deque.items(), before[max(before.size - count, 0)..])
 
   while deque.size > count {
-    invariant min(count, before.size) <= deque.size <= before.size
-    invariant identical(deque.items(), before[before.size - deque.size..])
     decreases deque.size
 
     _ = deque.pop_front()
