@@ -47,7 +47,8 @@ And for a transfer, between related logs:
     first entries, though its commit mark may rise. The abandoned entries are handed back then, once.
 20. Appends, commits and compactions on the leader don't disturb it while the leader has what's
     still needed, and nor do the follower's commits and compactions of what it keeps.
-21. Its whole time is linear in the data and the plan, even if either side compacts after every piece.
+21. Its whole time is linear in the data and the plan, even if either side compacts after every
+    piece.
 
 And for the commit mark, with any logs:
 
@@ -62,8 +63,8 @@ And for saving, compacting and the size of a piece:
 
 26. A follower that saves as README.md says has, after a crash at any point, every entry and the
     snapshot that its saved summary says it has.
-27. Compacting takes time in proportion to the entries dropped and the snapshots stored, however many
-    entries are kept.
+27. Compacting takes time in proportion to the entries dropped and the snapshots stored, however
+    many entries are kept.
 28. Dropped entries don't pile up in memory, can't be read, aren't saved, and don't make equal logs
     differ.
 29. No piece exceeds the follower's limit or the leader's.

@@ -30,9 +30,9 @@ Offsets count from 0, and a range leaves out its end. For a longer story, with a
 refusal, see the program in demo/main.stet.
 
 ## Reading and compacting
-`log.get(offset)` reads one entry. `log.entries` is a `Deque` of all those that are retained, and the
-first is at `log.summary.retained_from`. You can loop over it, index it or `map` it. If you need a
-`List` or a slice, `log.entries.into_list()` makes a copy.
+`log.get(offset)` reads one entry. `log.entries` is a `Deque` of all those that are retained, and
+the first is at `log.summary.retained_from`. You can loop over it, index it or `map` it. If you need
+a `List` or a slice, `log.entries.into_list()` makes a copy.
 
 ```stet
 import logs/diverged { Replica }
@@ -131,9 +131,9 @@ transfer keeps this order and checks the pieces for you.
 
 ### What goes in one write
 **Save the summary in one atomic write with every change to your log that it has recorded since it
-was last saved.** One call can record several, so never make a write for each step or action. A crash
-between two of those would leave a summary that counts entries or a snapshot that you don't have, and
-no repair would ever fetch them.
+was last saved.** One call can record several, so never make a write for each step or action. A
+crash between two of those would leave a summary that counts entries or a snapshot that you don't
+have, and no repair would ever fetch them.
 
 | After | One atomic write has the summary as it is then, and |
 |-|-|
@@ -145,14 +145,14 @@ no repair would ever fetch them.
 - **A snapshot's bytes can take many writes,** as `:store_bytes` does, since they're kept apart from
   the log. They all have to be safely stored before the write that installs them.
 - **Save the abandoned entries in the write that truncates them, or before,** if you want them.
-- **Several rows can share a write,** but no row can be split. If there's nothing else to write, save
-  the summary alone, since its mark may have risen.
+- **Several rows can share a write,** but no row can be split. If there's nothing else to write,
+  save the summary alone, since its mark may have risen.
 - **If a write fails,** go back to the summary and the transfer that were last saved.
 
 ## A transfer, in pieces
 A transfer carries out a plan piece by piece: first the snapshot, and then the entries. Each request
-gives its own limits, and the leader can lower them with `request.limited_to`. Limits are at least 1,
-and a piece holds as much as the lower of the two allows.
+gives its own limits, and the leader can lower them with `request.limited_to`. Limits are at least
+1, and a piece holds as much as the lower of the two allows.
 
 **`max_bytes` only limits a snapshot's bytes. Values are never measured,** so a piece of 100 entries
 holds 100 MB if each value is 1 MB. Choose `max_entries` by your largest value.
@@ -296,8 +296,8 @@ fn carry_out(actions: [Action]) {
 - **Before `receive`,** check that as many bytes or values came as `piece.range()` says. After it,
   `follower.epoch_at` gives each new entry's epoch, so don't append them to the summary yourself.
 - **Store a snapshot's bytes apart from the log,** in a new place for each transfer. Drop any from
-  the action's `start` on before you write, since a piece may come again after a restart. If you give
-  up on a transfer, drop the saved transfer before you drop its bytes.
+  the action's `start` on before you write, since a piece may come again after a restart. If you
+  give up on a transfer, drop the saved transfer before you drop its bytes.
 - **All of a piece's other actions go in one atomic write with the summary,** as "What goes in one
   write" says. Save the transfer in that write too, or later, but never before the bytes that it has
   counted are safely stored.
@@ -428,8 +428,8 @@ For any logs and any message that can be read:
 
 With a `BareTransfer`, these rules are about the summary. It's also proved that if your entries and
 snapshot are at the offsets that the summary gives, they still are once you've taken all of a call's
-actions. **That they then hold the right values and bytes is only tested,** and so is recovering from
-a crash, during a transfer or a prepared plan.
+actions. **That they then hold the right values and bytes is only tested,** and so is recovering
+from a crash, during a transfer or a prepared plan.
 
 The rules are stated in core/rules.stet, proved.stet, core/question_bound.stet and on the calls of a
 transfer. They're proved for a `Replica` of Int, or of Text in proved.stet, and the code never looks
@@ -441,10 +441,11 @@ from JSON and bytes. That two servers refuse the same unrelated logs as one is t
 of short logs. A simulated cluster compares repairs with a plain model, on replicas and on storage
 of its own, while messages are lost, late and repeated, leaders change and catch-ups are
 interrupted. Another simulation does that for transfers, with restarts, replaced snapshots and a
-follower that commits and compacts. A follower that saves as "What goes in one write" says is crashed
-after every write of many short repairs. Scripts time large transfers and frequent compactions,
-measure messages, and release programs that import the package, including the five examples above.
-slow/memory.stet measures the memory of a log that keeps compacting, and is run by hand.
+follower that commits and compacts. A follower that saves as "What goes in one write" says is
+crashed after every write of many short repairs. Scripts time large transfers and frequent
+compactions, measure messages, and release programs that import the package, including the five
+examples above. slow/memory.stet measures the memory of a log that keeps compacting, and is run by
+hand.
 
 **Checked at run time:** a log, a `Fork`, a `Plan`, a `Patch`, a request, a piece or a transfer is
 rejected when it's read if its offsets, sizes or epochs contradict each other, and so is an empty
