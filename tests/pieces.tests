@@ -349,3 +349,94 @@ test "a snapshot that's split by the leader's limit is stale if it's replaced" {
   expect pair.finish() fails :stale
   expect pair.follower == empty and empty.summary().end() == 0
 }
+
+test "a follower that's only cut back keeps its own snapshot, though it then retains no entry" {
+  var pair = Pair.new("1a 1b 1c 1d", "1a 1b")
+  pair.follower.commit_and_compact(2, "f")
+  pair.leader.commit_and_compact(2, "l")
+  expect pair.steps() == "truncate 2..4"
+  expect pair.start() == entries_of("1c 1d") and pair.status() == finished
+  expect pair.follower.entries() == [] and pair.follower.snapshot().utf8() == "f"
+}
+
+test "entries that the leader keeps behind its snapshot are sent in place of it" {
+  var pair = Pair.new("1a 1b 1x", "1a 1b 2c 2d")
+  pair.leader.commit(4)
+  pair.leader.compact(4, "state", 2)
+  expect pair.start() == [] and pair.mark() == 2
+  expect pair.step() == ("2..4", entries_of("1x")) and pair.status() == finished
+  expect pair.follower.entries() == entries_of("1a 1b 2c 2d") and pair.mark() == 4
+  expect pair.follower.snapshot().is_empty() and pair.follower.summary().snapshot_end == 0
+}
+
+test "a snapshot that's replaced before its first piece doesn't disturb a transfer" {
+  var pair = Pair.new("", "1a 1b 1c")
+  pair.leader.commit_and_compact(2, "0123456789")
+  expect pair.start() == []
+  pair.leader.compact(2, "abcdef", 0)
+  expect pair.pieces() == "abcd ef 2..3"
+  expect pair.follower.snapshot().utf8() == "abcdef" and pair.follower.entries() == entries_of("1c")
+}
+
+test "a third server with the same snapshot can send the rest, and passes on its own mark" {
+  var pair = Pair.new("", "1a 1b 1c")
+  pair.leader.commit_and_compact(2, "0123456789")
+  var third = copy pair.leader
+  third.commit(3)
+  expect pair.start() == [] and pair.step() == ("0123", []) and pair.mark() == 0
+
+  pair.leader = third
+  for (piece, mark) in [("4567", 0), ("89", 2), ("2..3", 3)] {
+    expect pair.step().0 == piece and pair.mark() == mark
+  }
+
+  expect pair.status() == finished and pair.follower == third
+}
+
+test "either side's limits can change from piece to piece" {
+  var pair = Pair.new("", "1a 1b 1c 1d 1e")
+  pair.leader.commit_and_compact(2, "0123456789")
+  expect pair.start() == []
+
+  // Each turn has the leader's limits, the bytes that the follower asks for, and the piece.
+  turns: List<(Limits?, Int, Text)> = [
+    (Limits { entries: 1, bytes: 1 }, 4, "0"),
+    (Limits { entries: 1, bytes: 100 }, 4, "1234"),
+    (none, 100, "56789"),
+    (Limits { entries: 1, bytes: 1 }, 4, "2..3"),
+    (Limits { entries: 100, bytes: 1 }, 4, "3..5"),
+  ]
+
+  for (own, asked_bytes, piece) in turns {
+    (pair.leader_limits, pair.asked.bytes) = (own, asked_bytes)
+    expect pair.step() == (piece, [])
+  }
+
+  expect pair.status() == finished and pair.follower == pair.leader
+}
+
+test "a piece that runs past the plan's end is stale, and the right one can follow it" {
+  var pair = Pair.new("1a 1x", "1a 2b")
+  expect pair.start() == []
+  pair.leader.add("2c")
+  var newer = copy pair
+  expect newer.start() == [] and newer.fetch().range() == (1, 3)
+
+  expect pair.receive(newer.fetch()) fails :stale
+  expect pair.follower.entries() == entries_of("1a 1x")
+  expect pair.step() == ("1..2", entries_of("1x")) and pair.status() == finished
+}
+
+test "after the follower appends, a repeated piece is still ignored, but the next is stale" {
+  var pair = Pair.new("", "1a 1b 1c 1d")
+  expect pair.start() == []
+  first = pair.fetch()
+  expect first.range() == (0, 2) and pair.receive(first) == []
+
+  pair.follower.add("2z")
+  before = copy pair
+  expect pair.receive(first) == [] and pair.fetch().range() == (2, 4)
+  expect pair.step() fails :stale
+  expect pair == before and pair.steps() == "truncate 2..3, catch up on 2..4"
+  expect pair.start() == [] and pair.step() == ("2..4", entries_of("2z"))
+}
