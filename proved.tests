@@ -1,16 +1,8 @@
-import ./diverged { Epoch }
+import ./tests/helpers/samples { entries_of, log_of }
 
-// Each word is an epoch's digit followed by a value, as in "1a 1b 2c".
 fn server_of(words: Str, compacted: Offset = 0) -> Server {
-  var summary = Summary.new(), values = List<Text>()
-  for word in words.words() {
-    summary.append(Epoch(word[0] - '0'))
-    values.push(word[1..])
-  }
-
-  summary.commit(compacted)
-  if compacted > 0 { summary.compact(compacted) }
-  Server { summary, values }
+  values = entries_of(words).map(entry => entry.value)
+  Server { summary: log_of(words, compacted: compacted).summary, values }
 }
 
 test "the path that's proved for a server's own storage runs, with and without a snapshot" {
@@ -23,11 +15,8 @@ test "the path that's proved for a server's own storage runs, with and without a
 }
 
 test "the paths that are proved for a transfer run, with and without a snapshot" {
-  var follower = Replica<Text>.new(), leader = Replica<Text>.new()
-  follower.append(1, "x")
-  for value in ["a", "b", "c"] { leader.append(2, value) }
-  leader.commit(2)
-  if each(false, true) { leader.compact(2, "ab") }
+  var follower = log_of("1x")
+  leader = log_of("2a 2b 2c", committed: 2, compacted: each(0, 2), state: "ab")
 
   var summary = copy follower.summary
   var (transfer, abandoned) =
@@ -45,8 +34,8 @@ test "the paths that are proved for a transfer run, with and without a snapshot"
 }
 
 test "the paths that are proved for one write run" {
-  var follower = server_of("1a 1x").summary
-  leader = server_of("1a 2b 2c").summary
+  var follower = log_of("1a 1x").summary
+  leader = log_of("1a 2b 2c").summary
   plan = Plan.new(leader, find_fork(follower, leader))
   expect start_and_save(edit follower, plan) == []
 

@@ -1,16 +1,12 @@
 import ./history { Epoch }
-import ./plan { find_checked_fork }
+import /diverged { plan_repair }
 import ./request { SnapshotId }
-import ./samples { summary_of }
+import /tests/helpers/samples { summary_of }
 
 const six_bytes = SnapshotId { size: 6, tag: [1] }
 
-fn plan_for(follower: Summary, leader: Summary) -> Plan {
-  Plan.new(leader, find_checked_fork(follower, leader))
-}
-
 fn transfer_for(take follower: Summary, leader: Summary) -> BareTransfer {
-  BareTransfer.start(plan_for(follower, leader), edit follower).0
+  BareTransfer.start(plan_repair(follower, leader), edit follower).0
 }
 
 fn BareTransfer.fetch(self, leader: Summary, id: SnapshotId = six_bytes) -> BarePiece {
@@ -46,7 +42,7 @@ test "without a snapshot, the truncation comes with the first entries" {
 test "a plan with nothing to fetch is carried out at the start" {
   var follower = summary_of([1, 1])
   leader = summary_of([1])
-  (transfer, actions) = BareTransfer.start(plan_for(follower, leader), edit follower)
+  (transfer, actions) = BareTransfer.start(plan_repair(follower, leader), edit follower)
   expect transfer.is_finished() and actions == [:truncate(1, 2)] and follower == leader
 }
 

@@ -1,5 +1,5 @@
 import json
-import ./samples { all_logs, summary_of }
+import /tests/helpers/samples { all_logs, summary_of }
 
 test "a fork can be read just if some log has it" {
   var real = Set<Text>()

@@ -1,4 +1,4 @@
-import ./samples { all_logs }
+import /tests/helpers/samples { all_logs }
 
 type FewEpochs = u64 where it <= 5
 

@@ -1,6 +1,7 @@
-import ./samples { summary_of }
+import /tests/helpers/samples { summary_of }
 import ./search { Search }
 
+// Unlike `plan_repair`, this leaves it to the follower to compare the epochs before the fork.
 fn plan_for(follower: Summary, leader: Summary) -> Plan {
   Plan.new(leader, find_fork(follower, leader))
 }

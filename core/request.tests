@@ -1,4 +1,4 @@
-import ./samples { summary_of }
+import /tests/helpers/samples { summary_of }
 
 const ten_bytes = SnapshotId { size: 10, tag: [1] }
 

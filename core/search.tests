@@ -1,5 +1,5 @@
 import ./history { Epoch }
-import ./samples { summary_of }
+import /tests/helpers/samples { summary_of }
 
 fn shared_by(follower: [Epoch], leader: [Epoch]) -> Offset {
   find_fork(summary_of(follower), summary_of(leader)).shared

@@ -1,4 +1,4 @@
-import ./samples { summary_of }
+import /tests/helpers/samples { summary_of }
 
 test "a commit is never taken back, and can't pass the end" {
   var log = summary_of([1, 1, 2], committed: 2)

@@ -4,7 +4,7 @@ import diverged { Action, BareTransfer, Entry, Epoch, Limit, Offset, Summary, pl
 import random
 import ./logs { Disk, Log }
 import ./pieces { entries_of }
-import ./two_servers { sent }
+import ./helpers/network { sent }
 
 // The state after each number of entries.
 const states: List<Text> = ["", "abc", "0123456789", "ABCDE", "z", "klmnopq", "UVWX"]

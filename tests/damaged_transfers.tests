@@ -3,23 +3,28 @@
 import bytes
 import diverged { BarePiece, BareTransfer, Piece, Replica, Request, Transfer }
 import json
-import ./repair { log_of }
-import ./transfer { fetch, leader_with, transfer_for }
+import ./helpers/network { fetch_piece, transfer_for }
+import ./helpers/samples { log_of }
 
 data Midway { follower: Replica<Text>, transfer: Transfer, leader: Replica<Text> }
 
 // The first three pieces are of the snapshot, and the fourth has the entries 4..6.
-fn after_pieces(count: Size, take leader: Replica<Text> = leader_with("0123456789")) -> Midway {
-  var follower = log_of("1a 1x 1y")
-  follower.commit(1)
+fn after_pieces(
+  count: Size,
+  take leader: Replica<Text> = log_of("1a 2b 2c 2d 2e 2f", compacted: 4, state: "0123456789"),
+) -> Midway {
+  var follower = log_of("1a 1x 1y", committed: 1)
   var transfer = transfer_for(follower, leader)
-  for _ in 0..count { _ = follower.receive(edit transfer, fetch(transfer, leader)) }
+  for _ in 0..count {
+    _ = follower.receive(edit transfer, fetch_piece(transfer, leader))
+  }
+
   Midway { follower, transfer, leader }
 }
 
 fn piece_after(count: Size) -> Piece<Text> {
   midway = after_pieces(count)
-  fetch(midway.transfer, midway.leader)
+  fetch_piece(midway.transfer, midway.leader)
 }
 
 // The JSON of the bare piece or the bare transfer, which comes before the bytes.
@@ -104,12 +109,12 @@ test "a transfer that's read back with an older or a newer log is stale" {
   (of_log, of_transfer) = each((0, 1), (1, 0), (1, 2), (2, 1))
   var follower = after_pieces(of_log, leader).follower
   var transfer = after_pieces(of_transfer, leader).transfer
-  expect follower.receive(edit transfer, fetch(transfer, leader)) fails :stale
+  expect follower.receive(edit transfer, fetch_piece(transfer, leader)) fails :stale
 }
 
 test "a piece with any one byte changed never harms the committed entry or the snapshot" {
   midway = each(after_pieces(each(0..=3)), after_pieces(0, log_of("1a 2b 2c 2d")))
-  message = bytes.encode(fetch(midway.transfer, midway.leader))
+  message = bytes.encode(fetch_piece(midway.transfer, midway.leader))
   for at in 0..message.size {
     for byte in 0..=255 {
       var damaged = copy message
@@ -123,7 +128,7 @@ test "a piece with any one byte changed never harms the committed entry or the s
       }
 
       while not transfer.is_finished() {
-        _ = follower.receive(edit transfer, fetch(transfer, midway.leader)) catch _ { break }
+        _ = follower.receive(edit transfer, fetch_piece(transfer, midway.leader)) catch _ { break }
       }
 
       expect follower.summary.committed >= midway.follower.summary.committed

@@ -4,7 +4,7 @@ import diverged {
   Action, BarePiece, BareTransfer, Entry, Fork, Limit, Offset, Patch, Piece, Plan, Refusal, Repair,
   Replica, Request, SnapshotId, Summary, Transfer, plan_repair,
 }
-import ./two_servers { sent }
+import ./helpers/network { sent }
 
 // A server's own storage, used as README.md says. Only a plan's steps tell it what to cut or fetch.
 pub data Disk {

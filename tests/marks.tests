@@ -1,8 +1,8 @@
 // What a patch or a plan does to the follower's commit mark. pieces.tests has the transfers.
 
 import diverged { OutOfRange }
-import ./repair { log_of }
-import ./two_servers { fetch_patch, fetch_plan }
+import ./helpers/network { fetch_patch, fetch_plan }
+import ./helpers/samples { entries_of, log_of }
 
 test "a patch passes the leader's mark on, which allows a compaction and protects the entries" {
   var follower = log_of("1a 1x")
@@ -14,7 +14,7 @@ test "a patch passes the leader's mark on, which allows a compaction and protect
     follower.apply(fetch_patch(follower, leader))
   }
 
-  expect repair.abandoned == log_of("1x").entries.into_list() and follower.summary.committed == 3
+  expect repair.abandoned == entries_of("1x") and follower.summary.committed == 3
 
   expect follower.compact(4, "abcd") fails OutOfRange { offset: 4, highest: 3, .. }
   follower.compact(3, "abc")

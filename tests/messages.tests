@@ -4,24 +4,10 @@ import diverged {
   Answer, Fork, Patch, Plan, Question, Refusal, Replica, Search, Summary, plan_repair,
 }
 import json
-import ./repair { log_of }
+import ./helpers/samples { log_of, summary_of }
 
-fn old_leader() -> Replica<Text> {
-  var log = Replica<Text>.new()
-  log.append(1, "a")
-  log.append(2, "x")
-  log.commit(1)
-  log
-}
-
-fn new_leader() -> Replica<Text> {
-  var log = Replica<Text>.new()
-  log.append(1, "a")
-  for value in ["b", "c", "d"] { log.append(3, value) }
-  log.commit(2)
-  log.compact(2, "ab")
-  log
-}
+fn old_leader() -> Replica<Text> { log_of("1a 2x", committed: 1) }
+fn new_leader() -> Replica<Text> { log_of("1a 3b 3c 3d", compacted: 2, state: "ab") }
 
 fn sample_patch() -> Patch<Text> {
   new_leader().patch_for(plan_repair(old_leader().summary, new_leader().summary).fork)
@@ -88,9 +74,7 @@ test "a patch that doesn't fit its plan is rejected" {
 }
 
 test "a patch is rejected if its catch-up contradicts its fork" {
-  var leader = Replica<Text>.new()
-  leader.append(1, "a")
-  leader.append(3, "b")
+  leader = log_of("1a 3b")
   text = json.encode(leader.patch_for(plan_repair(old_leader().summary, leader.summary).fork))
 
   // The last shared entry is of epoch 1, and the follower's next is of epoch 2.
@@ -99,15 +83,9 @@ test "a patch is rejected if its catch-up contradicts its fork" {
   expect (patch is none) == (epoch is 0 | 2)
 }
 
-// The follower is `1a 1x` with one entry committed, and the leader `1a 3b 3c` with all compacted.
 fn snapshot_patch() -> Patch<Text> {
-  var follower = Replica<Text>.new(), leader = Replica<Text>.new()
-  for value in ["a", "x"] { follower.append(1, value) }
-  follower.commit(1)
-  leader.append(1, "a")
-  for value in ["b", "c"] { leader.append(3, value) }
-  leader.commit(3)
-  leader.compact(3, "abc")
+  follower = log_of("1a 1x", committed: 1)
+  leader = log_of("1a 3b 3c", compacted: 3, state: "abc")
   leader.patch_for(plan_repair(follower.summary, leader.summary).fork)
 }
 
@@ -140,11 +118,7 @@ test "a snapshot that contradicts its plan's fork is rejected" {
 }
 
 test "a snapshot is rejected if the last shared epoch begins elsewhere in it" {
-  var follower = Summary.new(), leader = Summary.new()
-  follower.append(1, 2)
-  leader.append(1, 3)
-  leader.commit(3)
-  leader.compact(3)
+  (follower, leader) = (summary_of([1, 1]), summary_of([1, 1, 1], compacted: 3))
   text = json.encode(plan_repair(follower, leader)).replace(
     `{"epoch":1,"start":0,"end":3}`,
     `{"epoch":0,"start":0,"end":1},{"epoch":1,"start":1,"end":3}`,
@@ -160,8 +134,7 @@ test "a plan without a snapshot is rejected unless it has the leader's epochs up
     (`[{"epoch":1`, `[{"epoch":0`),
   )
 
-  var leader = Summary.new()
-  leader.append(1, 3)
+  leader = summary_of([1, 1, 1])
   text = json.encode(plan_repair(old_leader().summary, leader))
   expect json.try_decode<Plan>(text) is not none
   expect json.try_decode<Plan>(text.replace(good, bad)) is none
@@ -176,9 +149,7 @@ test "a plan is rejected unless its catch-up leads on from its fork to the leade
     (`"epoch":3`, `"epoch":2`),
   )
 
-  var leader = Summary.new()
-  leader.append(1)
-  leader.append(3, 2)
+  leader = summary_of([1, 3, 3])
   text = json.encode(plan_repair(old_leader().summary, leader))
   expect json.try_decode<Plan>(text) is not none
   expect json.try_decode<Plan>(text.replace(good, bad)) is none

@@ -4,7 +4,7 @@
 
 import diverged { Entry, Epoch, Offset, Plan, Replica, Request, plan_repair }
 import ./logs { Disk, Download, Limits, Log, Parcel, Status }
-import ./two_servers { sent }
+import ./helpers/network { sent }
 
 const finished = Status { is_finished: true }
 

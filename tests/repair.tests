@@ -1,35 +1,25 @@
-import diverged { Epoch, Offset, Replica, plan_repair }
-
-// Each word is an epoch's digit followed by a value, as in "1a 1b 2c".
-pub fn log_of(words: Str, committed: Offset = 0) -> Replica<Text> {
-  var log = Replica<Text>.new()
-  for word in words.words() { log.append(Epoch(word[0] - '0'), word[1..]) }
-  log.commit(committed)
-  log
-}
+import diverged { plan_repair }
+import ./helpers/samples { entries_of, log_of }
 
 test "a returning leader gives up the entries that nobody else saw" {
   var follower = log_of("1a 1b 1x 2y")
   leader = log_of("1a 1b 3c")
   repair = follower.repair_from(leader)
   expect repair.plan.steps() == [:truncate(2, 4), :catch_up(2, 3)]
-  expect repair.abandoned == log_of("1x 2y").entries.into_list()
+  expect repair.abandoned == entries_of("1x 2y")
   expect follower.entries == leader.entries
 }
 
 test "shared entries that a snapshot replaces don't count as abandoned" {
-  var follower = log_of("1a 1b 1x"), leader = log_of("1a 1b 2c 2d")
-  leader.commit(3)
-  leader.compact(3, "abc")
-  expect follower.repair_from(leader).abandoned == log_of("1x").entries.into_list()
+  var follower = log_of("1a 1b 1x")
+  leader = log_of("1a 1b 2c 2d", compacted: 3, state: "abc")
+  expect follower.repair_from(leader).abandoned == entries_of("1x")
   expect follower.snapshot.utf8() == "abc" and follower.entries == log_of("2d").entries
   expect follower.summary.committed == 3
 }
 
 test "a follower that has compacted more than the leader keeps its own snapshot" {
-  var follower = log_of("1a 1b 1x")
-  follower.commit(2)
-  follower.compact(2, "ab")
+  var follower = log_of("1a 1b 1x", compacted: 2, state: "ab")
   _ = follower.repair_from(log_of("1a 1b 2c"))
   expect follower.snapshot.utf8() == "ab" and follower.entries == log_of("2c").entries
 }
@@ -37,7 +27,7 @@ test "a follower that has compacted more than the leader keeps its own snapshot"
 test "the abandoned entries can be inspected before anything is cut" {
   follower = log_of("1a 1x")
   plan = plan_repair(follower.summary, log_of("1a 2b").summary)
-  expect follower.abandoned_by(plan) == log_of("1x").entries.into_list()
+  expect follower.abandoned_by(plan) == entries_of("1x")
 }
 
 test "a patch that arrives twice doesn't cut what came after it" {

@@ -2,8 +2,8 @@
 
 import diverged { OutOfRange, Replica }
 import json
-import ./repair { log_of }
-import ./transfer { fetch }
+import ./helpers/network { fetch_piece }
+import ./helpers/samples { log_of }
 
 test "a log can't be compacted at offset 0" {
   var log = log_of(each("", "1a"))
@@ -37,7 +37,7 @@ test "a log that was saved with a state at offset 0 still opens, and can pass th
   // Until then it repairs followers without the state, by a patch or by a transfer.
   var patched = Replica<Text>.new(), transferred = Replica<Text>.new()
   var (transfer, _) = transferred.start_transfer(patched.repair_from(leader).plan)
-  _ = transferred.receive(edit transfer, fetch(transfer, leader))
+  _ = transferred.receive(edit transfer, fetch_piece(transfer, leader))
   expect patched == log_of("1a") and transferred == patched
 
   leader.commit(1)

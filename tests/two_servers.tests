@@ -1,51 +1,15 @@
 // Repairs in which each message is written out and read back.
 
-import bytes { Bytes }
-import diverged { Fork, Offset, Patch, Plan, Refusal, Replica, Search, Summary, plan_repair }
-import json { Json }
-import ./repair { log_of }
-
-// The message as it's read at the other end, here after a trip through each format.
-pub fn sent<T: Json + Bytes<bytes.Anywhere> + Owned>(message: T) -> T {
-  read = bytes.try_decode<T>(bytes.encode(message)) else panic("the bytes can't be read")
-  json.try_decode<T>(json.encode(read)) else panic("the JSON can't be read")
-}
-
-data Exchange { fork: Fork, questions: Int }
-
-fn exchange(follower: Summary, leader: Summary) -> Exchange {
-  var search = Search.new(follower), questions = 0
-  loop {
-    match search.progress() {
-      :ask(question) => search.receive(sent(sent(question).answer(leader)))
-      :found(fork) => return Exchange { fork: sent(fork), questions }
-    }
-
-    questions += 1
-  }
-}
-
-pub fn fetch_plan(follower: Summary, leader: Summary) -> Plan {
-  sent(Plan.new(leader, exchange(follower, leader).fork))
-}
-
-pub fn fetch_patch(follower: Replica<Text>, leader: Replica<Text>) -> Patch<Text> {
-  sent(leader.patch_for(exchange(follower.summary, leader.summary).fork))
-}
-
-fn compacted_log(words: Str, end: Offset) -> Replica<Text> {
-  var log = log_of(words)
-  log.commit(end)
-  log.compact(end, "state")
-  log
-}
+import diverged { Patch, Refusal, Replica, Summary, plan_repair }
+import ./helpers/network { exchange, fetch_patch, fetch_plan, sent }
+import ./helpers/samples { all_logs, entries_of, log_of, log_of_epochs }
 
 test "logs that differ before their last shared epoch are refused" {
   (before, leader, epoch) = each(
     (log_of("1a 1x 3c"), log_of("1a 2b 3c"), 3),
     (log_of("1a 3c"), log_of("2b 3c"), 3),
     (log_of("1a 1x 3c 4d 5e"), log_of("1a 2b 3c 4d 6f"), 4),
-    (compacted_log("1a 1x 2c 3d", 4), compacted_log("1a 2b 2c 3d 3e", 4), 3),
+    (log_of("1a 1x 2c 3d", compacted: 4), log_of("1a 2b 2c 3d 3e", compacted: 4), 3),
   )
 
   var follower = copy before, summary = copy before.summary
@@ -58,28 +22,16 @@ test "logs that differ before their last shared epoch are refused" {
 
 test "related logs need no more questions when their shared epochs are compacted" {
   var follower = log_of("1a 2b 3c 4d")
-  leader = compacted_log("1a 2b 3c 5e 5f", 3)
+  leader = log_of("1a 2b 3c 5e 5f", compacted: 3)
   expect exchange(follower.summary, leader.summary).questions == 2
   repair = follower.apply(fetch_patch(follower, leader))
   expect repair.plan.steps().map(step => "{step}") == ["truncate 3..4", "catch up on 3..5"]
-  expect repair.abandoned == log_of("4d").entries.into_list()
+  expect repair.abandoned == entries_of("4d")
 }
 
-// Every log that has at most `max_size` entries, from the epochs 1 to 4.
-fn all_logs(max_size: Size) -> List<Replica<Text>> {
-  var logs: List<Replica<Text>> = [Replica.new()], next = 0
-  while logs[next].entries.size < max_size {
-    log = copy logs[next]
-    for epoch in (log.summary.history.last_epoch() else 1)..=4 {
-      var longer = copy log
-      longer.append(epoch, "v")
-      logs.push(longer)
-    }
-
-    next += 1
-  }
-
-  logs
+// The logs that have at most `max_size` entries, from the epochs 1 to 4.
+fn short_replicas(max_size: Size) -> List<Replica<Text>> {
+  all_logs(max_size, 4).map(epochs => log_of_epochs(epochs.map(epoch => epoch + 1)))
 }
 
 // The log as it is, and committed and compacted up to each of its entries.
@@ -124,7 +76,7 @@ fn verdict_between(follower: Replica<Text>, leader: Replica<Text>) -> Refusal? {
 }
 
 test "two servers refuse just what one does, for every pair of short logs" {
-  logs = all_logs(4).flat_map(log => compactions_of(log))
+  logs = short_replicas(4).flat_map(log => compactions_of(log))
   for follower in logs {
     for leader in logs {
       var repaired = copy follower
@@ -145,7 +97,7 @@ test "two servers refuse just what one does, for every pair of short logs" {
 }
 
 test "whatever the follower's log has become, a late patch is refused or leaves the leader's epochs" {
-  logs = all_logs(3)
+  logs = short_replicas(3)
   for searched in logs {
     for leader in logs.flat_map(log => compactions_of(log)) {
       patch = fetch_patch(searched, leader) catch _ { continue }
