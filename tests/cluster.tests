@@ -4,14 +4,14 @@
 // overtaken, or delivered again, even after the leader has changed. It all runs once on replicas,
 // and once on storage of the servers' own, where other events can interrupt a catch-up.
 
-import diverged { Answer, Entry, Epoch, Fork, OutOfRange, Question, Refusal, Replica, Search }
+import diverged { Answer, Entry, Epoch, Fork, OutOfRange, Question, Refusal, Search }
 import random
-import ./logs { Disk, Log, Reply, Started }
+import ./helpers/model { Model, common_prefix, expect_matches }
+import ./helpers/storage { Log, Reply, Started, Storage }
 
 type ServerId = Int where 0 <= it < 3
 type Few = Int where 0 <= it <= 3
 type Age = Int where 0 <= it < 30
-type Model = List<Entry<Int>>
 
 type Event =
   | elect(ServerId)
@@ -68,22 +68,13 @@ type Outcome =
   | refused_repeat
   | interrupted_catch_up
 
-type Storage = replica | own
-
 fn Cluster.new(storage: Storage) -> Cluster {
-  log: Log = if storage == :replica { :replica(Replica.new()) } else { :disk(Disk {}) }
-  Cluster { servers: List.filled(3, Server { log }) }
+  Cluster { servers: List.filled(3, Server { log: Log.new(storage) }) }
 }
 
-fn snapshot_of(entries: [Entry<Int>]) -> Text { "{entries.map(entry => entry.value)}" }
+fn snapshot_of(entries: [Entry<Text>]) -> Text { "{entries.map(entry => entry.value)}" }
 
-fn common_prefix(a: [Entry<Int>], b: [Entry<Int>]) -> Int {
-  var size = 0
-  while size < a.size and size < b.size and a[size] == b[size] { size += 1 }
-  size
-}
-
-fn Server.append(edit self, entry: Entry<Int>) {
+fn Server.append(edit self, entry: Entry<Text>) {
   @log.append(entry)
   @model.push(entry)
 
@@ -92,11 +83,8 @@ fn Server.append(edit self, entry: Entry<Int>) {
 }
 
 fn Server.check(self) {
-  summary = @log.summary()
-  expect summary.end() == @model.size
-  for offset, entry in @model { expect summary.epoch_at(offset) == entry.epoch }
-  expect @log.entries() == @model[summary.retained_from..]
-  end = summary.snapshot_end
+  expect_matches(@log, @model)
+  end = @log.summary().snapshot_end
   if end > 0 { expect @log.snapshot() == snapshot_of(@model[..end]).bytes }
   if end == 0 { expect @log.snapshot().is_empty() }
 }
@@ -109,7 +97,7 @@ fn Cluster.run(edit self, event: Event) {
     }
     :write(count) => for _ in 0..count {
       @writes += 1
-      @servers[@leader].append(Entry { epoch: @epoch, value: @writes })
+      @servers[@leader].append(Entry { epoch: @epoch, value: "{@writes}" })
     }
     :replicate(id, count) => {
       all = copy @servers[@leader].model

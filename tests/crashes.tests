@@ -2,23 +2,18 @@
 
 import diverged { Action, BareTransfer, Entry, Epoch, Limit, Offset, Summary, plan_repair }
 import random
-import ./logs { Disk, Log }
-import ./pieces { entries_of }
 import ./helpers/network { sent }
+import ./helpers/samples { entries_of, log_of_entries }
+import ./helpers/storage { Disk, Log }
 
 // The state after each number of entries.
 const states: List<Text> = ["", "abc", "0123456789", "ABCDE", "z", "klmnopq", "UVWX"]
 
 // A log, with its compacted entries too.
-data Model { entries: List<Entry<Int>>, mark: Offset = 0, compacted: Offset = 0, keep: Offset = 0 }
+data Model { entries: List<Entry<Text>>, mark: Offset = 0, compacted: Offset = 0, keep: Offset = 0 }
 
 fn Model.disk(self) -> Disk {
-  var log = Log.disk(Disk {})
-  for entry in @entries { log.append(entry) }
-  log.commit(@mark)
-  if @compacted > 0 { log.compact(@compacted, states[@compacted], @keep) }
-  :disk(disk) = log else panic("it's still a disk")
-  disk
+  Disk.of(log_of_entries(@entries, @mark, @compacted, states[@compacted], @keep))
 }
 
 type Way = transfer | prepared_plan
@@ -40,7 +35,7 @@ data Habits {
 // All that survives a crash.
 data Saved {
   disk: Disk,
-  abandoned: List<Entry<Int>> = [],
+  abandoned: List<Entry<Text>> = [],
   // A snapshot's bytes are stored in a new place for each repair. A transfer is saved with its own.
   places: List<List<u8>> = [],
   transfer: (BareTransfer, Size)? = none,
@@ -71,14 +66,14 @@ fn Follower.store_bytes(edit self, start: Offset, bytes: [u8]) {
 }
 
 // One write has the summary, and every action that the summary has recorded.
-fn Follower.save_log(edit self, actions: [Action], values: [Int]) {
+fn Follower.save_log(edit self, actions: [Action], values: [Text]) {
   @saved.disk.summary = @summary
   cut = @saved.disk.take_actions(actions, edit @saved.places[@place], [], values)
   @saved.abandoned.append(cut)
   @end_write()
 }
 
-fn Follower.save(edit self, transfer: BareTransfer, actions: [Action], values: [Int]) {
+fn Follower.save(edit self, transfer: BareTransfer, actions: [Action], values: [Text]) {
   if @habits.timing == :before_log { @save_transfer(transfer) }
   if @habits.timing == :with_log { @saved.transfer = (transfer, @place) }
   @save_log(actions, values)
@@ -153,7 +148,7 @@ fn Follower.repair_by_plan(edit self, leader: Disk) {
   if plan.snapshot is not none { @store_bytes(0, leader.snapshot) }
 
   plan.prepare(edit @summary)
-  var actions = List<Action>(), awaited = List<Entry<Int>>()
+  var actions = List<Action>(), awaited = List<Entry<Text>>()
   for step in plan.steps() {
     match step {
       :truncate(start, end) => actions.push(:truncate(start, end))
@@ -227,16 +222,16 @@ test "a follower is repaired even if its finished transfer was saved, and its lo
 }
 
 // Adds up to three entries, whose epochs only differ from the last one's if they're `own`.
-fn grow(edit rng: random.Rng, take entries: List<Entry<Int>>, own: Epoch) -> List<Entry<Int>> {
+fn grow(edit rng: random.Rng, take entries: List<Entry<Text>>, own: Epoch) -> List<Entry<Text>> {
   for _ in 0..rng.below(4) {
     epoch = if rng.below(2) == 0 { entries.last()?.epoch else own } else { own }
-    entries.push(Entry { epoch, value: 10 * Int(epoch) + entries.size })
+    entries.push(Entry { epoch, value: "{10 * Int(epoch) + entries.size}" })
   }
 
   entries
 }
 
-fn random_model(edit rng: random.Rng, take entries: List<Entry<Int>>, max_mark: Offset) -> Model {
+fn random_model(edit rng: random.Rng, take entries: List<Entry<Text>>, max_mark: Offset) -> Model {
   mark = rng.below(max_mark + 1)
   Model { entries, mark, compacted: rng.below(mark + 1), keep: rng.below(2) }
 }

@@ -4,16 +4,16 @@ import bytes
 import diverged { BarePiece, BareTransfer, Piece, Replica, Request, Transfer }
 import json
 import ./helpers/network { fetch_piece, transfer_for }
-import ./helpers/samples { log_of }
+import ./helpers/samples { log_of, usual_follower, usual_leader }
 
 data Midway { follower: Replica<Text>, transfer: Transfer, leader: Replica<Text> }
 
 // The first three pieces are of the snapshot, and the fourth has the entries 4..6.
 fn after_pieces(
   count: Size,
-  take leader: Replica<Text> = log_of("1a 2b 2c 2d 2e 2f", compacted: 4, state: "0123456789"),
+  take leader: Replica<Text> = usual_leader(state: "0123456789"),
 ) -> Midway {
-  var follower = log_of("1a 1x 1y", committed: 1)
+  var follower = usual_follower(committed: 1)
   var transfer = transfer_for(follower, leader)
   for _ in 0..count {
     _ = follower.receive(edit transfer, fetch_piece(transfer, leader))
@@ -105,7 +105,7 @@ test "a request for nothing, or for something past its plan, is rejected" {
 }
 
 test "a transfer that's read back with an older or a newer log is stale" {
-  leader = log_of("1a 2b 2c 2d 2e 2f")
+  leader = usual_leader()
   (of_log, of_transfer) = each((0, 1), (1, 0), (1, 2), (2, 1))
   var follower = after_pieces(of_log, leader).follower
   var transfer = after_pieces(of_transfer, leader).transfer

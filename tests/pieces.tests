@@ -2,27 +2,15 @@
 // limits of 2 entries and 4 bytes unless it gives others. Each message is written out and read
 // back.
 
-import diverged { Entry, Epoch, Offset, Plan, Replica, Request, plan_repair }
-import ./logs { Disk, Download, Limits, Log, Parcel, Status }
+import diverged { Entry, Offset, Plan, Replica, plan_repair }
 import ./helpers/network { sent }
+import ./helpers/samples { entries_of, log_of, usual_follower, usual_leader }
+import ./helpers/storage { Download, Limits, Log, Parcel, Status, Storage }
 
 const finished = Status { is_finished: true }
 
-// Each word is an epoch's digit followed by a letter, as in "1a 1b 2c".
-pub fn entries_of(words: Str) -> List<Entry<Int>> {
-  words.words().map(word => Entry { epoch: Epoch(word[0] - '0'), value: Int(word[1]) })
-}
-
-fn Log.add(edit self, words: Str) {
-  for entry in entries_of(words) { @append(entry) }
-}
-
-fn Log.commit_and_compact(edit self, end: Offset, state: Str) {
-  @commit(end)
-  @compact(end, state, 0)
-}
-
 type Pair {
+  storage: Storage,
   follower: Log,
   leader: Log,
   download: Download? = none,
@@ -30,18 +18,18 @@ type Pair {
   leader_limits: Limits? = none,
 }
 
-fn Pair.new(follower: Str = "1a 1x 1y", leader: Str = "1a 2b 2c 2d 2e 2f") -> Pair {
-  empty = each(Log.replica(Replica.new()), Log.disk(Disk {}))
-  var pair = Pair { follower: empty, leader: empty }
-  pair.follower.add(follower)
-  pair.leader.add(leader)
-  pair
+fn Pair.new(
+  follower: Replica<Text> = usual_follower(),
+  leader: Replica<Text> = usual_leader(),
+) -> Pair {
+  storage = each(Storage.all)
+  Pair { storage, follower: Log.new(storage, follower), leader: Log.new(storage, leader) }
 }
 
 fn Pair.plan(self) -> Plan { sent(plan_repair(@follower.summary(), @leader.summary())) }
 fn Pair.steps(self) -> Text { @plan().steps().map(step => "{step}").join(", ") }
 
-fn Pair.start(edit self) -> List<Entry<Int>> {
+fn Pair.start(edit self) -> List<Entry<Text>> {
   (download, abandoned) = @follower.start_transfer(@plan())
   @download = download
   abandoned
@@ -54,13 +42,13 @@ fn Pair.fetch(self) -> Parcel {
   @leader.piece_for(sent(request), @leader_limits).read_back()
 }
 
-fn Pair.receive(edit self, parcel: Parcel) -> List<Entry<Int>> {
+fn Pair.receive(edit self, parcel: Parcel) -> List<Entry<Text>> {
   edit download = @download else panic("no transfer has started")
   @follower.receive(edit download, parcel)
 }
 
 // Fetches and receives one piece. Returns its bytes or else its range, and what was abandoned.
-fn Pair.step(edit self) -> (Text, List<Entry<Int>>) {
+fn Pair.step(edit self) -> (Text, List<Entry<Text>>) {
   parcel = @fetch()
   (start, end) = parcel.range()
   shown = if parcel.bytes().is_empty() { "{start}..{end}" } else { parcel.bytes().utf8_lossy() }
@@ -104,8 +92,7 @@ fn catching_up() -> Pair {
 
 // The usual pair with a snapshot, after the first piece of that.
 fn fetching_snapshot() -> Pair {
-  var pair = Pair.new()
-  pair.leader.commit_and_compact(4, "0123456789")
+  var pair = Pair.new(leader: usual_leader(state: "0123456789"))
   expect pair.start() == [] and pair.status() == Status { bytes_left: none, entries_left: 2 }
   expect pair.step() == ("0123", [])
   pair
@@ -158,7 +145,8 @@ test "a snapshot that's replaced by one of the same offset and length is stale" 
 test "both servers can go on working, and the transfer ends where its plan does" {
   var pair = catching_up()
   pair.leader.add("2g")
-  pair.leader.commit_and_compact(3, "abc")
+  pair.leader.commit(3)
+  pair.leader.compact(3, "abc", 0)
   pair.follower.commit(3)
   pair.follower.compact(2, "ab", 0)
   pair.finish()
@@ -167,7 +155,8 @@ test "both servers can go on working, and the transfer ends where its plan does"
 
 test "a leader that has compacted what's needed is stale, and a new repair abandons nothing" {
   var pair = catching_up()
-  pair.leader.commit_and_compact(4, "abcd")
+  pair.leader.commit(4)
+  pair.leader.compact(4, "abcd", 0)
   expect pair.fetch() fails :stale
   expect pair.steps() == "install a snapshot of 0..4, catch up on 4..6"
   expect pair.start() == [] and pair.step() == ("abcd", [])
@@ -175,8 +164,7 @@ test "a leader that has compacted what's needed is stale, and a new repair aband
 
 test "a leader that has been repaired is stale, and a new repair builds on what has come" {
   var pair = catching_up()
-  var newer: Log = if pair.leader is :replica(_) { :replica(Replica.new()) } else { :disk(Disk {}) }
-  newer.add("1a 2b 2c 3p 3q 3r")
+  newer = Log.new(pair.storage, log_of("1a 2b 2c 3p 3q 3r"))
   for entry in pair.leader.repair_from(newer).awaited { pair.leader.append(entry) }
   expect pair.leader == newer
 
@@ -203,13 +191,13 @@ test "appending to the follower makes a transfer stale" {
 }
 
 test "a transfer with nothing to fetch is finished at its start" {
-  var pair = Pair.new("1a 1b", "1a")
+  var pair = Pair.new(log_of("1a 1b"), log_of("1a"))
   expect pair.start() == entries_of("1b")
   expect pair.status() == finished and pair.follower == pair.leader
 }
 
 test "a transfer that's finished doesn't look at the log, and a new search repairs that" {
-  var pair = Pair.new("1a 1x", "1a 2b 2c")
+  var pair = Pair.new(log_of("1a 1x"), log_of("1a 2b 2c"))
   old_log = copy pair.follower
   _ = pair.start()
   pair.finish()
@@ -224,7 +212,7 @@ test "a transfer that's finished doesn't look at the log, and a new search repai
 }
 
 test "unrelated logs are refused before any piece" {
-  var pair = Pair.new("1a 1x 3c", "1a 2b 3c")
+  var pair = Pair.new(log_of("1a 1x 3c"), log_of("1a 2b 3c"))
   before = copy pair.follower
 
   // The fork is all that the leader sees, so it makes a plan, which the follower has to refuse.
@@ -235,22 +223,21 @@ test "unrelated logs are refused before any piece" {
 }
 
 test "a snapshot of no bytes is installed too" {
-  var pair = Pair.new("", "1a")
-  pair.leader.commit_and_compact(1, "")
+  var pair = Pair.new(log_of(""), log_of("1a", compacted: 1, state: ""))
   expect pair.start() == [] and pair.step() == ("0..0", [])
   expect pair.status() == finished and pair.follower.summary().snapshot_end == 1
 }
 
 test "a transfer with no steps raises a lower mark, and leaves a higher one" {
   (before, after) = each((1, 2), (3, 3))
-  var pair = Pair.new("1a 1b 1c", "1a 1b 1c")
+  var pair = Pair.new(log_of("1a 1b 1c"), log_of("1a 1b 1c"))
   pair.follower.commit(before)
   pair.leader.commit(2)
   expect pair.start() == [] and pair.status() == finished and pair.mark() == after
 }
 
 test "the mark follows the entries up to the plan's, even if their sender's is lower" {
-  var pair = Pair.new("", "1a 1b 1c 1d 1e")
+  var pair = Pair.new(log_of(""), log_of("1a 1b 1c 1d 1e"))
   other = copy pair.leader
   pair.leader.commit(3)
   expect pair.start() == [] and pair.mark() == 0
@@ -259,7 +246,7 @@ test "the mark follows the entries up to the plan's, even if their sender's is l
 }
 
 test "pieces pass on what the leader has committed since its plan, across restarts too" {
-  var pair = Pair.new("", "1a 1b 1c 1d 1e")
+  var pair = Pair.new(log_of(""), log_of("1a 1b 1c 1d 1e"))
   pair.leader.commit(3)
   expect pair.start() == [] and pair.step() == ("0..2", []) and pair.mark() == 2
 
@@ -270,7 +257,7 @@ test "pieces pass on what the leader has committed since its plan, across restar
 }
 
 test "the mark waits for the whole of a snapshot" {
-  var pair = Pair.new("", "1a 1b 1c 1d 1e 1f")
+  var pair = Pair.new(log_of(""), log_of("1a 1b 1c 1d 1e 1f"))
   pair.leader.commit(5)
   pair.leader.compact(2, "0123456789", 0)
   _ = pair.start()
@@ -305,7 +292,7 @@ test "a piece that's ignored or refused passes no mark on" {
 }
 
 test "a late piece's mark doesn't commit later entries, which its sender may never have had" {
-  var pair = Pair.new("", "1a 1b")
+  var pair = Pair.new(log_of(""), log_of("1a 1b"))
   var earlier = copy pair
   earlier.leader.add("1x 1y")
   earlier.leader.commit(4)
@@ -320,7 +307,7 @@ test "a piece has as many entries as the lower of the follower's limit and the l
   (asked, has_limits, pieces) =
     each((100, true, "0..2 2..4 4..5"), (1, true, "0..1 1..2 2..3 3..4 4..5"), (100, false, "0..5"))
 
-  var pair = Pair.new("", "1a 1b 1c 1d 1e")
+  var pair = Pair.new(log_of(""), log_of("1a 1b 1c 1d 1e"))
   pair.asked.entries = asked
   if has_limits { pair.leader_limits = Limits { entries: 2, bytes: 1 } }
   expect pair.start() == [] and pair.pieces() == pieces and pair.follower == pair.leader
@@ -328,8 +315,7 @@ test "a piece has as many entries as the lower of the follower's limit and the l
 
 // The follower asks for 1,000 bytes at a time, and the leader only sends 4.
 fn limited_by_leader() -> Pair {
-  var pair = Pair.new("", "1a 1b 1c")
-  pair.leader.commit_and_compact(2, "0123456789")
+  var pair = Pair.new(log_of(""), log_of("1a 1b 1c", compacted: 2, state: "0123456789"))
   pair.asked.bytes = 1000
   pair.leader_limits = Limits { entries: 2, bytes: 4 }
   expect pair.start() == []
@@ -351,18 +337,18 @@ test "a snapshot that's split by the leader's limit is stale if it's replaced" {
 }
 
 test "a follower that's only cut back keeps its own snapshot, though it then retains no entry" {
-  var pair = Pair.new("1a 1b 1c 1d", "1a 1b")
-  pair.follower.commit_and_compact(2, "f")
-  pair.leader.commit_and_compact(2, "l")
+  var pair = Pair.new(
+    log_of("1a 1b 1c 1d", compacted: 2, state: "f"),
+    log_of("1a 1b", compacted: 2, state: "l"),
+  )
+
   expect pair.steps() == "truncate 2..4"
   expect pair.start() == entries_of("1c 1d") and pair.status() == finished
   expect pair.follower.entries() == [] and pair.follower.snapshot().utf8() == "f"
 }
 
 test "entries that the leader keeps behind its snapshot are sent in place of it" {
-  var pair = Pair.new("1a 1b 1x", "1a 1b 2c 2d")
-  pair.leader.commit(4)
-  pair.leader.compact(4, "state", 2)
+  var pair = Pair.new(log_of("1a 1b 1x"), log_of("1a 1b 2c 2d", compacted: 4, keep: 2))
   expect pair.start() == [] and pair.mark() == 2
   expect pair.step() == ("2..4", entries_of("1x")) and pair.status() == finished
   expect pair.follower.entries() == entries_of("1a 1b 2c 2d") and pair.mark() == 4
@@ -370,8 +356,7 @@ test "entries that the leader keeps behind its snapshot are sent in place of it"
 }
 
 test "a snapshot that's replaced before its first piece doesn't disturb a transfer" {
-  var pair = Pair.new("", "1a 1b 1c")
-  pair.leader.commit_and_compact(2, "0123456789")
+  var pair = Pair.new(log_of(""), log_of("1a 1b 1c", compacted: 2, state: "0123456789"))
   expect pair.start() == []
   pair.leader.compact(2, "abcdef", 0)
   expect pair.pieces() == "abcd ef 2..3"
@@ -379,8 +364,7 @@ test "a snapshot that's replaced before its first piece doesn't disturb a transf
 }
 
 test "a third server with the same snapshot can send the rest, and passes on its own mark" {
-  var pair = Pair.new("", "1a 1b 1c")
-  pair.leader.commit_and_compact(2, "0123456789")
+  var pair = Pair.new(log_of(""), log_of("1a 1b 1c", compacted: 2, state: "0123456789"))
   var third = copy pair.leader
   third.commit(3)
   expect pair.start() == [] and pair.step() == ("0123", []) and pair.mark() == 0
@@ -394,8 +378,7 @@ test "a third server with the same snapshot can send the rest, and passes on its
 }
 
 test "either side's limits can change from piece to piece" {
-  var pair = Pair.new("", "1a 1b 1c 1d 1e")
-  pair.leader.commit_and_compact(2, "0123456789")
+  var pair = Pair.new(log_of(""), log_of("1a 1b 1c 1d 1e", compacted: 2, state: "0123456789"))
   expect pair.start() == []
 
   // Each turn has the leader's limits, the bytes that the follower asks for, and the piece.
@@ -416,7 +399,7 @@ test "either side's limits can change from piece to piece" {
 }
 
 test "a piece that runs past the plan's end is stale, and the right one can follow it" {
-  var pair = Pair.new("1a 1x", "1a 2b")
+  var pair = Pair.new(log_of("1a 1x"), log_of("1a 2b"))
   expect pair.start() == []
   pair.leader.add("2c")
   var newer = copy pair
@@ -428,7 +411,7 @@ test "a piece that runs past the plan's end is stale, and the right one can foll
 }
 
 test "after the follower appends, a repeated piece is still ignored, but the next is stale" {
-  var pair = Pair.new("", "1a 1b 1c 1d")
+  var pair = Pair.new(log_of(""), log_of("1a 1b 1c 1d"))
   expect pair.start() == []
   first = pair.fetch()
   expect first.range() == (0, 2) and pair.receive(first) == []

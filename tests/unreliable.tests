@@ -2,13 +2,13 @@
 // entry. Any request or piece can be lost, overtaken or delivered again, even to a later transfer,
 // and the follower can restart. It all runs once on replicas, and once on storage of their own.
 
-import diverged { Entry, Epoch, Limit, Offset, Refusal, Replica, Request, plan_repair }
+import diverged { Entry, Epoch, Limit, Offset, Refusal, Request, plan_repair }
 import random
-import ./logs { Disk, Download, Limits, Log, Parcel, Status }
+import ./helpers/model { Model, common_prefix, expect_matches }
+import ./helpers/storage { Download, Limits, Log, Parcel, Status, Storage }
 
 type Few = Int where 0 <= it <= 3
 type Age = Int where 0 <= it < 20
-type Model = List<Entry<Int>>
 type Side = follower | leader
 
 type Event =
@@ -55,7 +55,7 @@ type Sent { request: Request, limit: Limit, expected: Expected }
 type Answered { parcel: Parcel, sender: Server, is_snapshot: Bool, asked_by: Expected }
 
 type World {
-  empty: Log,
+  storage: Storage,
   follower: Server,
   leader: Server,
   clock: Int = 1,
@@ -65,29 +65,17 @@ type World {
   outcomes: Set<Outcome> = Set(),
 }
 
-fn World.new(empty: Log) -> World {
+fn World.new(storage: Storage) -> World {
   World {
-    empty,
-    follower: Server { log: empty, epoch: 0 },
-    leader: Server { log: empty, epoch: 1 },
+    storage,
+    follower: Server { log: Log.new(storage), epoch: 0 },
+    leader: Server { log: Log.new(storage), epoch: 1 },
   }
 }
 
-fn common_prefix(a: [Entry<Int>], b: [Entry<Int>]) -> Int {
-  var size = 0
-  while size < a.size and size < b.size and a[size] == b[size] { size += 1 }
-  size
-}
-
-fn Server.append(edit self, entry: Entry<Int>) {
+fn Server.append(edit self, entry: Entry<Text>) {
   @log.append(entry)
   @model.push(entry)
-}
-
-fn Server.check(self) {
-  summary = @log.summary()
-  expect summary.end() == @model.size and @log.entries() == @model[summary.retained_from..]
-  for offset, entry in @model { expect summary.epoch_at(offset) == entry.epoch }
 }
 
 fn Expected.next_start(self) -> Int {
@@ -111,7 +99,7 @@ fn World.run(edit self, event: Event) {
       @follower.epoch = Epoch(@clock)
       edit server = if side == :leader { @leader } else { @follower }
       for n in 0..count {
-        server.append(Entry { epoch: server.epoch, value: 4 * @clock + n })
+        server.append(Entry { epoch: server.epoch, value: "{4 * @clock + n}" })
       }
     }
     :commit(side, count) => {
@@ -141,13 +129,13 @@ fn World.run(edit self, event: Event) {
     }
   }
 
-  @follower.check()
-  @leader.check()
+  expect_matches(@follower.log, @follower.model)
+  expect_matches(@leader.log, @leader.model)
   if @transfer is some((download, expected)) { expect download.status() == expected.status() }
 }
 
 fn World.fail_over(edit self, lost: Few) {
-  var newer = Server { log: @empty, epoch: Epoch(@clock) }
+  var newer = Server { log: Log.new(@storage), epoch: Epoch(@clock) }
   kept = max(@leader.model.size - lost, @leader.log.summary().committed)
   for entry in @leader.model[..kept] { newer.append(entry) }
   _ = @leader.log.repair_from(newer.log)
@@ -275,10 +263,8 @@ fn World.deliver(edit self, piece: Answered) {
   if expected.status().is_finished { @outcomes.add(:finished) }
 }
 
-fn each_storage() -> Log { each(Log.replica(Replica.new()), Log.disk(Disk {})) }
-
 test "every transfer agrees with the model" (events: List<Event>) {
-  var world = World.new(each_storage())
+  var world = World.new(each(Storage.all))
   for event in events { world.run(event) }
 }
 
@@ -303,10 +289,10 @@ fn random_event(edit rng: random.Rng) -> Event {
 }
 
 test "long runs agree with the model too, and reach every outcome" {
-  empty = each_storage()
+  storage = each(Storage.all)
   var outcomes = Set<Outcome>(), rng = random.new(1)
   for _ in 0..1000 {
-    var world = World.new(empty)
+    var world = World.new(storage)
     for _ in 0..300 { world.run(random_event(edit rng)) }
     outcomes.add_all(world.outcomes)
   }

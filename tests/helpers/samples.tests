@@ -34,6 +34,15 @@ pub fn log_of(
   log_of_entries(entries_of(words), committed, compacted, state, keep)
 }
 
+// The two logs that most tests of transfers use. They share only their first entry.
+pub fn usual_follower(committed: Offset = 0) -> Replica<Text> { log_of("1a 1x 1y", committed) }
+
+// If there's a state, the leader has compacted its first four entries into it.
+pub fn usual_leader(state: Str? = none) -> Replica<Text> {
+  words = "1a 2b 2c 2d 2e 2f"
+  if state is some(snapshot) { log_of(words, compacted: 4, state: snapshot) } else { log_of(words) }
+}
+
 // A log with one entry for each of `epochs`, all with the same value.
 pub fn log_of_epochs(
   epochs: [Epoch],

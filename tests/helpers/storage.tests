@@ -1,32 +1,42 @@
-// The two ways to use the package, behind one set of calls, so that the cluster can run on either.
+// The two ways to use the package, behind one set of calls, so that a test can run on either.
 
 import diverged {
   Action, BarePiece, BareTransfer, Entry, Fork, Limit, Offset, Patch, Piece, Plan, Refusal, Repair,
   Replica, Request, SnapshotId, Summary, Transfer, plan_repair,
 }
-import ./helpers/network { sent }
+import ./network { sent }
+import ./samples { entries_of }
 
 // A server's own storage, used as README.md says. Only a plan's steps tell it what to cut or fetch.
 pub data Disk {
-  summary: Summary = Summary.new(),
-  snapshot: List<u8> = [],
+  summary: Summary,
+  snapshot: List<u8>,
   // The offset of the first of the entries.
-  first: Offset = 0,
-  entries: List<Entry<Int>> = [],
+  first: Offset,
+  entries: List<Entry<Text>>,
+}
+
+pub fn Disk.of(log: Replica<Text>) -> Disk {
+  Disk {
+    summary: log.summary,
+    snapshot: log.snapshot,
+    first: log.summary.retained_from,
+    entries: log.entries.into_list(),
+  }
 }
 
 // What a repair did, and the entries of its catch-up that have yet to be appended.
-pub data Started { plan: Plan, abandoned: List<Entry<Int>>, awaited: List<Entry<Int>> }
+pub data Started { plan: Plan, abandoned: List<Entry<Text>>, awaited: List<Entry<Text>> }
 
 // A replica gets its whole catch-up at once.
-fn finished(repair: Repair<Int>) -> Started {
+fn finished(repair: Repair<Text>) -> Started {
   Started { plan: repair.plan, abandoned: repair.abandoned, awaited: [] }
 }
 
 fn Disk.carry_out(edit self, plan: Plan, leader: Disk) -> Started fails Refusal {
   plan.prepare(edit @summary)
 
-  var abandoned = List<Entry<Int>>(), awaited = List<Entry<Int>>()
+  var abandoned = List<Entry<Text>>(), awaited = List<Entry<Text>>()
   for step in plan.steps() {
     end_now = @first + @entries.size
     match step {
@@ -48,10 +58,20 @@ fn Disk.carry_out(edit self, plan: Plan, leader: Disk) -> Started fails Refusal 
   Started { plan, abandoned, awaited }
 }
 
-pub type Log = replica(Replica<Int>) | disk(Disk)
+pub type Log = replica(Replica<Text>) | disk(Disk)
+
+// A test runs on both kinds by passing `each(Storage.all)`.
+pub type Storage = replica | disk
+
+pub fn Log.new(storage: Storage, contents: Replica<Text> = Replica.new()) -> Log {
+  match storage {
+    :replica => :replica(contents)
+    :disk => :disk(Disk.of(contents))
+  }
+}
 
 // What a leader sends back for a fork. A plan comes with the disk from which its steps will fetch.
-pub type Reply = patch(Patch<Int>) | plan(Plan, Disk)
+pub type Reply = patch(Patch<Text>) | plan(Plan, Disk)
 
 pub fn Log.summary(self) -> read Summary {
   match self {
@@ -67,14 +87,14 @@ pub fn Log.snapshot(self) -> [u8] {
   }
 }
 
-pub fn Log.entries(self) -> List<Entry<Int>> {
+pub fn Log.entries(self) -> List<Entry<Text>> {
   match self {
     :replica(log) => log.entries.into_list()
     :disk(disk) => disk.entries
   }
 }
 
-pub fn Log.append(edit self, entry: Entry<Int>) {
+pub fn Log.append(edit self, entry: Entry<Text>) {
   match edit self {
     :replica(log) => log.append(entry.epoch, entry.value)
     :disk(disk) => {
@@ -82,6 +102,10 @@ pub fn Log.append(edit self, entry: Entry<Int>) {
       disk.entries.push(entry)
     }
   }
+}
+
+pub fn Log.add(edit self, words: Str) {
+  for entry in entries_of(words) { @append(entry) }
 }
 
 pub fn Log.commit(edit self, end: Offset) {
@@ -113,7 +137,7 @@ pub fn Log.reply_to(self, fork: Fork) -> Reply fails Refusal {
 pub fn Log.apply(edit self, reply: Reply) -> Started fails Refusal {
   if edit self is :replica(log) and reply is :patch(patch) { return finished(log.apply(patch)) }
   if edit self is :disk(disk) and reply is :plan(plan, from) { return disk.carry_out(plan, from) }
-  panic("a cluster has one kind of log")
+  panic("a test uses one kind of storage")
 }
 
 pub fn Log.repair_from(edit self, leader: Log) -> Started fails Refusal {
@@ -121,7 +145,7 @@ pub fn Log.repair_from(edit self, leader: Log) -> Started fails Refusal {
     return finished(log.repair_from(from))
   }
 
-  :disk(from) = leader else panic("a cluster has one kind of log")
+  :disk(from) = leader else panic("a test uses one kind of storage")
   @apply(:plan(plan_repair(@summary(), from.summary), from))
 }
 
@@ -129,7 +153,7 @@ pub fn Log.repair_from(edit self, leader: Log) -> Started fails Refusal {
 pub type Download = replica(Transfer) | disk(BareTransfer, stored: List<u8>)
 
 // A piece. One from a disk has the bytes or the values that it was told to read.
-pub type Parcel = replica(Piece<Int>) | disk(BarePiece, bytes: List<u8>, values: List<Int>)
+pub type Parcel = replica(Piece<Text>) | disk(BarePiece, bytes: List<u8>, values: List<Text>)
 
 pub fn Download.request(self, max_entries: Limit, max_bytes: Limit) -> Request? {
   match self {
@@ -185,7 +209,7 @@ pub fn Log.read_back(self) -> Log {
   }
 }
 
-pub fn Log.start_transfer(edit self, plan: Plan) -> (Download, List<Entry<Int>>) fails Refusal {
+pub fn Log.start_transfer(edit self, plan: Plan) -> (Download, List<Entry<Text>>) fails Refusal {
   match edit self {
     :replica(log) => {
       (transfer, abandoned) = log.start_transfer(plan)
@@ -217,7 +241,7 @@ pub fn Log.piece_for(self, asked: Request, own: Limits? = none) -> Parcel fails 
   }
 }
 
-pub fn Log.receive(edit self, edit download: Download, parcel: Parcel) -> List<Entry<Int>>
+pub fn Log.receive(edit self, edit download: Download, parcel: Parcel) -> List<Entry<Text>>
     fails Refusal {
   if edit self is :replica(log)
       and edit download is :replica(transfer)
@@ -225,9 +249,9 @@ pub fn Log.receive(edit self, edit download: Download, parcel: Parcel) -> List<E
     return log.receive(edit transfer, piece)
   }
 
-  :disk(disk) = edit self else panic("a cluster has one kind of log")
-  :disk(transfer, stored) = edit download else panic("a cluster has one kind of log")
-  :disk(piece, bytes, values) = parcel else panic("a cluster has one kind of log")
+  :disk(disk) = edit self else panic("a test uses one kind of storage")
+  :disk(transfer, stored) = edit download else panic("a test uses one kind of storage")
+  :disk(piece, bytes, values) = parcel else panic("a test uses one kind of storage")
   disk.take_actions(transfer.receive(piece, edit disk.summary), edit stored, bytes, values)
 }
 
@@ -237,9 +261,9 @@ pub fn Disk.take_actions(
   actions: [Action],
   edit stored: List<u8>,
   bytes: [u8],
-  values: [Int],
-) -> List<Entry<Int>> {
-  var abandoned = List<Entry<Int>>()
+  values: [Text],
+) -> List<Entry<Text>> {
+  var abandoned = List<Entry<Text>>()
   for action in actions {
     end_now = @first + @entries.size
     match action {
