@@ -1,4 +1,4 @@
-// What a patch or a plan does to the follower's commit mark. pieces.tests has the transfers.
+// What a patch or a plan does to the follower's commit mark. transfers.tests has the rest.
 
 import diverged { OutOfRange }
 import ./helpers/network { fetch_patch, fetch_plan }
