@@ -1,13 +1,11 @@
+// Questions, answers, forks, plans and patches as JSON and bytes, whole or tampered with.
+
 import bytes
-import codec
 import diverged {
   Answer, Fork, Patch, Plan, Question, Refusal, Replica, Search, Summary, plan_repair,
 }
 import json
-import ./helpers/samples { log_of, summary_of }
-
-fn old_leader() -> Replica<Text> { log_of("1a 2x", committed: 1) }
-fn new_leader() -> Replica<Text> { log_of("1a 3b 3c 3d", compacted: 2, state: "ab") }
+import ./helpers/samples { log_of, new_leader, old_leader, summary_of }
 
 fn sample_patch() -> Patch<Text> {
   new_leader().patch_for(plan_repair(old_leader().summary, new_leader().summary).fork)
@@ -34,19 +32,6 @@ test "a repair in which every message is sent as bytes" {
 test "logs and patches read back from JSON" {
   expect json.decode<Replica<Text>>(json.encode(new_leader())) == new_leader()
   expect json.decode<Patch<Text>>(json.encode(sample_patch())) == sample_patch()
-}
-
-test "a summary that no log could have is rejected" {
-  (good, bad) = each(
-    (`"epoch":3`, `"epoch":1`),
-    (`"start":1`, `"start":2`),
-    (`"start":0`, `"start":-1`),
-    (`"committed":2`, `"committed":5`),
-    (`"committed":2`, `"committed":1`),
-    (`"retained_from":2`, `"retained_from":3`),
-  )
-
-  expect json.try_decode<Summary>(json.encode(new_leader().summary).replace(good, bad)) is none
 }
 
 test "a plan that would discard a committed entry can't even be read" {
@@ -185,35 +170,6 @@ test "refusals and logs read back from both formats" {
   log = new_leader()
   expect bytes.try_decode<Replica<Text>>(bytes.encode(log)) == log
   expect bytes.try_decode<Summary>(bytes.encode(log.summary)) == log.summary
-}
-
-test "a log and a summary that an earlier version saved as bytes still open" {
-  summary = "842505b66dc690aecb0202028109f7a203241ff461bdf4010001040103"
-  log = "83b7572ea1abed{summary}426162a2029491bdf4416303416403"
-  expect bytes.try_decode<Summary>(codec.from_hex(summary) else []) == new_leader().summary
-  expect bytes.try_decode<Replica<Text>>(codec.from_hex(log) else []) == new_leader()
-}
-
-test "a log that's compacted twice saves no dropped entry, and saves as an earlier version did" {
-  var log = log_of("1a 1b 2c 2d", committed: 3)
-  log.compact(2, "r", keep: 1)
-  log.compact(3, "s", keep: 1)
-  earlier = `{"summary":{"history":{"runs":[{"epoch":1,"start":0,"end":2},`
-    + `{"epoch":2,"start":2,"end":4}]},"retained_from":2,"snapshot_end":3,"committed":3},`
-    + `"snapshot":"cw==","entries":[{"epoch":2,"value":"c"},{"epoch":2,"value":"d"}]}`
-  expect json.encode(log) == earlier
-  expect json.decode<Replica<Text>>(earlier) == log
-  expect bytes.encode(log) == bytes.encode(json.decode<Replica<Text>>(earlier))
-}
-
-test "a log is rejected if its entries don't fit its summary" {
-  (good, bad) = each(
-    (`"epoch":3,"value":"c"`, `"epoch":2,"value":"c"`),
-    (`,{"epoch":3,"value":"d"}`, ""),
-    (`"retained_from":2`, `"retained_from":1`),
-  )
-
-  expect json.try_decode<Replica<Text>>(json.encode(new_leader()).replace(good, bad)) is none
 }
 
 test "an answer is read only if it ends within its run" {

@@ -2,7 +2,7 @@
 // entry. Any request or piece can be lost, overtaken or delivered again, even to a later transfer,
 // and the follower can restart. It all runs once on replicas, and once on storage of their own.
 
-import diverged { Entry, Epoch, Limit, Offset, Refusal, Request, plan_repair }
+import diverged { Entry, Epoch, Limit, Offset, Request, plan_repair }
 import random
 import ./helpers/model { Model, common_prefix, expect_matches }
 import ./helpers/storage { Download, Limits, Log, Parcel, Status, Storage }

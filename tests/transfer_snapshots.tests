@@ -1,21 +1,48 @@
-// Transfers between replicas.
+// How a transfer sends a snapshot, and what happens if the leader replaces it meanwhile.
 
 import ./helpers/network { fetch_piece, transfer_for }
+import ./helpers/pair { Pair, fetching_snapshot, finished }
 import ./helpers/samples { entries_of, log_of, usual_leader }
+import ./helpers/storage { Status }
 
-test "a transfer ends as a whole patch does, whatever its limits" {
-  var follower = log_of(each("", "1a", "1a 1x 1y", "1a 2b 2c 2d 2e 2f 2g", "1a 2b 2c 2d 3x"))
-  leader = each(usual_leader(), usual_leader(state: ""), usual_leader(state: "0123456"))
-  (max_entries, max_bytes) = each((1, 1), (2, 7), (3, 4), (Int.max_value(), Int.max_value()))
-  var patched = copy follower
-  repair = patched.repair_from(leader)
+test "a snapshot comes first, and goes on from where it was after a restart" {
+  var pair = fetching_snapshot()
+  expect pair.step() == ("4567", []) and pair.follower.entries() == entries_of("1a 1x 1y")
+  expect pair.follower.snapshot().is_empty()
+  expect pair.status() == Status { bytes_left: 2, entries_left: 2 }
 
-  var (transfer, abandoned) = follower.start_transfer(repair.plan)
-  while transfer.request(max_entries, max_bytes) is some(request) {
-    abandoned.append(follower.receive(edit transfer, leader.piece_for(request)))
-  }
+  pair.restart()
+  expect pair.step() == ("89", entries_of("1x 1y"))
+  expect pair.follower.snapshot().utf8() == "0123456789" and pair.follower.entries() == []
 
-  expect follower == patched and abandoned == repair.abandoned and transfer.plan() == repair.plan
+  expect pair.step() == ("4..6", [])
+  expect pair.status() == finished and pair.follower == pair.leader
+}
+
+test "a snapshot of no bytes is installed too" {
+  var pair = Pair.new(log_of(""), log_of("1a", compacted: 1, state: ""))
+  expect pair.start() == [] and pair.step() == ("0..0", [])
+  expect pair.status() == finished and pair.follower.summary().snapshot_end == 1
+}
+
+test "a snapshot that's replaced before its first piece doesn't disturb a transfer" {
+  var pair = Pair.new(log_of(""), log_of("1a 1b 1c", compacted: 2, state: "0123456789"))
+  expect pair.start() == []
+  pair.leader.compact(2, "abcdef", 0)
+  expect pair.pieces() == "abcd ef 2..3"
+  expect pair.follower.snapshot().utf8() == "abcdef" and pair.follower.entries() == entries_of("1c")
+}
+
+test "a snapshot that's replaced by one of the same offset and length is stale" {
+  var pair = fetching_snapshot()
+  before = copy pair.follower
+  pair.leader.compact(4, "abcdefghij", 0)
+  expect pair.finish() fails :stale
+  expect pair.follower == before and before.entries() == entries_of("1a 1x 1y")
+
+  _ = pair.start()
+  pair.finish()
+  expect pair.follower.snapshot().utf8() == "abcdefghij"
 }
 
 test "a snapshot that's replaced and then put back isn't mixed with the other" {

@@ -43,6 +43,10 @@ pub fn usual_leader(state: Str? = none) -> Replica<Text> {
   if state is some(snapshot) { log_of(words, compacted: 4, state: snapshot) } else { log_of(words) }
 }
 
+// The two logs whose JSON and bytes are spelled out in tests of patches and saved logs.
+pub fn old_leader() -> Replica<Text> { log_of("1a 2x", committed: 1) }
+pub fn new_leader() -> Replica<Text> { log_of("1a 3b 3c 3d", compacted: 2, state: "ab") }
+
 // A log with one entry for each of `epochs`, all with the same value.
 pub fn log_of_epochs(
   epochs: [Epoch],
