@@ -2,6 +2,7 @@
 // these would take minutes.
 
 import diverged { Entry, Offset, Replica, plan_repair }
+import ./time_limit { check_time }
 
 const million = 1_000_000
 
@@ -10,14 +11,10 @@ fn add_committed(edit log: Replica<Text>, take value: Text) {
   log.commit(log.summary.end())
 }
 
-fn log_of(count: Offset) -> Replica<Text> {
+fn committed_log(count: Offset) -> Replica<Text> {
   var log = Replica<Text>.new()
   for n in 0..count { add_committed(edit log, "v{n}") }
   log
-}
-
-fn check_time(started: MonotonicTime) {
-  if Clock.monotonic() - started >= 10s { panic("compacting is too slow") }
 }
 
 fn check_retains(log: Replica<Text>, start: Offset, end: Offset) {
@@ -34,7 +31,7 @@ type Side = leader | follower
 
 // One side compacts at the follower's end after each piece.
 fn check_transfer(compacting: Side) {
-  var leader = log_of(3 * million), follower = Replica<Text>.new(), pieces = 0
+  var leader = committed_log(3 * million), follower = Replica<Text>.new(), pieces = 0
   started = Clock.monotonic()
   var (transfer, _) = follower.start_transfer(plan_repair(follower.summary, leader.summary))
   while transfer.request(max_entries: 100, max_bytes: 4) is some(request) {
@@ -45,7 +42,7 @@ fn check_transfer(compacting: Side) {
     }
 
     pieces += 1
-    check_time(started)
+    check_time("compacting", started)
   }
 
   Console.print("a transfer whose {compacting} compacts took {Clock.monotonic() - started}")
@@ -55,20 +52,20 @@ fn check_transfer(compacting: Side) {
 }
 
 fn check_last_million() {
-  var log = log_of(million)
+  var log = committed_log(million)
   end = million + 30_000
   started = Clock.monotonic()
   for n in million..end {
     add_committed(edit log, "v{n}")
     log.compact(n + 1, "s", keep: million)
-    check_time(started)
+    check_time("compacting", started)
   }
 
   Console.print("keeping the last million took {Clock.monotonic() - started}")
   if log.get(29_999) is not none { panic("a dropped entry can be read") }
   check_retains(log, 30_000, end)
 
-  var compacted_once = log_of(end)
+  var compacted_once = committed_log(end)
   compacted_once.compact(end, "s", keep: million)
   if log != compacted_once { panic("dropped entries make equal logs differ") }
 }

@@ -1,4 +1,4 @@
-// Repairs logs of millions of entries and epochs, which any quadratic step would never finish.
+// Patches logs of millions of entries and epochs, which any quadratic step would never finish.
 
 import bytes
 import diverged { Epoch, Patch, Replica, plan_repair }

@@ -5,6 +5,7 @@ import bytes
 import diverged {
   BareTransfer, Epoch, Limit, Piece, Replica, Request, SnapshotId, Summary, plan_repair,
 }
+import ./time_limit { check_time }
 
 const million = 1_000_000
 
@@ -37,9 +38,8 @@ fn check_transfer(
     pieces += 1
   }
 
-  took = Clock.monotonic() - started
-  Console.print("{transfer.plan().steps()} took {took}, in {pieces} pieces")
-  if took >= 10s { panic("the transfer is too slow") }
+  Console.print("{transfer.plan().steps()} took {Clock.monotonic() - started}, in {pieces} pieces")
+  check_time("the transfer", started)
   if pieces != expected_pieces { panic("the pieces aren't as large as they can be") }
   if follower != leader { panic("the logs don't match") }
 }
@@ -68,9 +68,8 @@ fn check_trailing_mark(take follower: Summary, take leader: Summary) {
     if follower.committed != leader.committed { panic("the mark was left behind") }
   }
 
-  took = Clock.monotonic() - started
-  Console.print("{transfer.plan.steps()} took {took}, with a trailing mark")
-  if took >= 10s { panic("the transfer is too slow") }
+  Console.print("{transfer.plan.steps()} took {Clock.monotonic() - started}, with a trailing mark")
+  check_time("the transfer", started)
 }
 
 fn main() {

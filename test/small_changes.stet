@@ -3,6 +3,7 @@
 
 import diverged { Replica, plan_repair }
 import random
+import ./time_limit { check_time }
 
 const million = 1_000_000
 
@@ -48,7 +49,7 @@ fn main() {
       }
     }
 
-    if Clock.monotonic() - started >= 10s { panic("small changes to a long log are too slow") }
+    check_time("making small changes to a long log", started)
   }
 
   Console.print("a million small changes took {Clock.monotonic() - started}")
