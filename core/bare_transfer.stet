@@ -187,7 +187,7 @@ pub fn BareTransfer.receive(edit self, piece: BarePiece, edit follower: Summary)
   // The log may have become an unrelated one since the last piece, and a commit can't be taken
   // back. So the earlier entries are compared with the plan as the mark passes them.
   mark = min(max(@plan.leader_committed, piece.sender_committed()), @shared_end())
-  if @plan.agrees_with(follower.history, follower.committed, min(mark, earlier_end)) {
+  if @plan.shares_range(follower.history, follower.committed, min(mark, earlier_end)) {
     follower.raise_mark(mark)
   }
 
@@ -234,7 +234,7 @@ fn BareTransfer.receive_entries(
     @is_in_step_with(follower)
   }
 
-  if not @plan.has_entries(part.start, part.epochs) { fail :stale }
+  if not @plan.expects_entries(part.start, part.epochs) { fail :stale }
 
   var actions = List<Action>()
   if not @has_cut() {
@@ -244,7 +244,7 @@ fn BareTransfer.receive_entries(
     // would be quadratic, so an unrelated log may only be noticed at the last piece.
     if follower.end() != part.start { fail :stale }
     if follower.history.last_epoch() != @plan.epoch_at(part.start - 1) { fail :stale }
-    if part.end == @plan.leader_end and not @plan.begins_with(follower.history) { fail :stale }
+    if part.end == @plan.leader_end and not @plan.shares_whole_log(follower.history) { fail :stale }
   }
 
   follower.extend(part.epochs)

@@ -1,5 +1,7 @@
 // Decides how to repair a follower, or why not to.
 
+part transfer_checks
+
 import bytes { Bytes }
 import json { Json }
 import ./fork { Fork, agree_at, are_related, part_at, shared_epochs_begin_together }
@@ -175,55 +177,6 @@ internal fn Plan.epoch_at(self, offset: Int) -> Epoch? {
   } else {
     @catch_up.epoch_at(offset - from)
   }
-}
-
-// An offset up to which the leader's entries have the same epoch as this one.
-fn Plan.run_end(self, offset: Offset) -> Offset? {
-  from = @catch_up_from()
-  if offset < from { return @history_before_catch_up().run_at(offset)?.end }
-  @catch_up.run_at(offset - from).map(run => from + run.end)
-}
-
-// Whether a log has the leader's epochs in start..end. It only goes through the epochs there.
-internal fn Plan.agrees_with(self, log: History, start: Offset, end: Offset) -> Bool {
-  claim result == every offset in start..end { @shares(log, offset) }
-
-  var checked = start
-  while checked < end {
-    invariant checked >= start and every offset in start..checked { @shares(log, offset) }
-    decreases end - checked
-
-    run = log.run_at(checked) else return false
-    if @epoch_at(checked) != run.epoch { return false }
-    own_end = @run_end(checked) else return false
-    checked = min(run.end, own_end)
-  }
-
-  true
-}
-
-// Whether the catch-up has entries with this history, from `start` on.
-internal fn Plan.has_entries(self, start: Offset, entries: History) -> Bool {
-  require @catch_up_from() <= start
-  claim result
-    == (start + entries.end() <= @leader_end and every offset in start..start + entries.end() {
-      @epoch_at(offset) == entries.epoch_at(offset - start)
-    })
-
-  count = entries.end()
-  skipped = start - @catch_up_from()
-  count <= @leader_end - start
-    and @catch_up.slice(skipped, skipped + count).agrees_before(entries, count)
-}
-
-// Whether a log that has reached the catch-up has only the leader's epochs.
-internal fn Plan.begins_with(self, log: History) -> Bool {
-  require @catch_up_from() <= log.end()
-  claim result == @has_prefix(log)
-
-  from = @catch_up_from()
-  log.agrees_before(@history_before_catch_up(), from)
-    and @has_entries(from, log.slice(from, log.end()))
 }
 
 // How many entries the follower abandons, and how many the leader sends.
