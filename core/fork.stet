@@ -24,8 +24,12 @@ pub type Fork {
   claim (@next_epoch is none) == (@shared == @end)
   claim (@last_epoch is none) == (@end == 0)
   claim if @last_shared is some(run) { run.end <= @end and (run.start == 0 or run.epoch > 0) }
-  claim if @last_shared is some(run) and @next_epoch is some(next) { fits(run, @shared, next) }
-  claim if @last_shared is some(run) and @last_epoch is some(last) { fits(run, @end - 1, last) }
+  claim if @last_shared is some(run) and @next_epoch is some(next) {
+    is_possible_epoch(run, @shared, next)
+  }
+  claim if @last_shared is some(run) and @last_epoch is some(last) {
+    is_possible_epoch(run, @end - 1, last)
+  }
   claim if @next_epoch is some(next) and @last_epoch is some(last) {
     if @shared == @end - 1 { next == last } else { next <= last }
   }
@@ -33,7 +37,7 @@ pub type Fork {
 pub Fork is Json, Bytes
 
 // An entry inside a run has the run's epoch, and an entry after it has a later one.
-spec fn fits(run: Run, offset: Int, epoch: Epoch) -> Bool {
+spec fn is_possible_epoch(run: Run, offset: Int, epoch: Epoch) -> Bool {
   if offset < run.end { epoch == run.epoch } else { epoch > run.epoch }
 }
 
