@@ -3,7 +3,7 @@
 import bytes { Bytes }
 import json { Json }
 import ./history { Offset }
-import ./plan { Plan, Refusal }
+import ./plan { Plan, Refusal, Step }
 import ./request {
   Arrived, BarePiece, EntriesPart, Limit, Position, Request, SnapshotId, SnapshotPart,
 }
@@ -207,7 +207,7 @@ fn BareTransfer.receive_bytes(edit self, part: SnapshotPart, edit follower: Summ
     actions.append(cut(@plan, edit follower))
     @position = :entries(part.snapshot_end)
   } else {
-    @plan.check_fork(follower)
+    @plan.check_comparing(:only_the_fork, follower)
     @position = :snapshot(part.snapshot_end, Arrived { id: part.id, count: part.end })
   }
 
@@ -253,15 +253,20 @@ fn BareTransfer.receive_entries(
   actions
 }
 
-// Records the plan's truncation and its snapshot.
+// Records the plan's truncation and its snapshot, and returns them as actions.
 fn cut(plan: Plan, edit follower: Summary) -> List<Action> fails Refusal {
   // The epochs agreed when the transfer started. If they don't now, the follower's log has changed.
   plan.prepare(edit follower) catch :unrelated_logs(_) { fail Refusal.stale }
 
-  var actions = List<Action>()
-  if plan.fork.shared < plan.fork.end { actions.push(:truncate(plan.fork.shared, plan.fork.end)) }
-  if plan.snapshot is some(history) { actions.push(:install_snapshot(history.end())) }
-  actions
+  plan.steps().filter_map(step => action_at_cut(step))
+}
+
+fn action_at_cut(step: Step) -> Action? {
+  match step {
+    :truncate(start, end) => :truncate(start, end)
+    :install_snapshot(end) => :install_snapshot(end)
+    :catch_up(_, _) => none  // Each piece appends its own entries.
+  }
 }
 
 // Until the cut, the log is the one that the plan was made for. After it, the log has the leader's

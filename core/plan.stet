@@ -49,6 +49,9 @@ Refusal is Shown {
   }
 }
 
+// `snapshot` and `kept` are one history in two shapes, since both fields are public, and are saved
+// and sent. Code reads that history by `history_before_catch_up`. Only the claims below spell it
+// out, since an importer's release fails if they call that method on a plan that's being read.
 pub type Plan {
   pub readonly fork: Fork,
   // If the follower needs the leader's snapshot, this is the history of the entries in it.
@@ -166,7 +169,7 @@ fn protect_committed(shared: Offset, committed: Offset) fails Refusal {
 // The offset of the first entry that the leader has to send.
 pub fn Plan.catch_up_from(self) -> Offset { @snapshot?.end() else @fork.shared }
 
-// The leader's history of the entries before that one.
+// The leader's history of the entries before that one, whether they're kept or in the snapshot.
 fn Plan.history_before_catch_up(self) -> read History { @snapshot else @kept }
 
 // The epoch of an entry in the leader's log, as it was when the plan was made.
@@ -205,14 +208,19 @@ pub fn Plan.steps(self) -> List<Step> {
 pub fn Plan.check(self, follower: Summary) fails Refusal {
   claim succeeds == @fits(follower)
 
-  if not @fork.describes(follower.history) { fail :stale }
-  compare_earlier_runs(@fork, follower.history, @history_before_catch_up())
-  protect_committed(@fork.shared, follower.committed)
+  @check_comparing(:all_epochs, follower)
 }
 
-// The part of `check` that doesn't go through the epochs, and so can be repeated for every piece.
-internal fn Plan.check_fork(self, follower: Summary) fails Refusal {
+// Comparing only the fork doesn't go through the epochs, so a transfer can do it for every piece.
+internal type Comparison = all_epochs | only_the_fork
+
+internal fn Plan.check_comparing(self, comparison: Comparison, follower: Summary) fails Refusal {
+  // If there are several reasons to refuse, callers get the first of these.
   if not @fork.describes(follower.history) { fail :stale }
+  if comparison == :all_epochs {
+    compare_earlier_runs(@fork, follower.history, @history_before_catch_up())
+  }
+
   protect_committed(@fork.shared, follower.committed)
 }
 
