@@ -4,7 +4,7 @@
 // the code here gets its counts from Summary and Plan, and uses them in calls that can't panic. The
 // claims prove that each count is exact, and test/importers.sh tries such a release.
 
-part repair, transfer
+part piece, repair, transfer
 
 import bytes { Bytes }
 import json { Json }
