@@ -73,54 +73,25 @@ pub fn Replica.receive(edit self, edit transfer: Transfer, piece: Piece<T>) -> L
   // The abandoned entries are handed back by the piece that cuts them, and by no other.
   claim if succeeds and not (was_uncut and transfer.bare.has_cut()) { result.is_empty() }
   claim if succeeds and was_uncut and transfer.bare.has_cut() {
-    plan.fits(before.summary)
-      and identical(
-        result,
-        before.entries.items()[plan.fork.shared - before.summary.retained_from..],
-      )
+    piece_rules.are_cut_by(result, plan, before)
   }
 
   // A snapshot's bytes are collected in order, and installed once they're all there and match
   // their tag. No other piece changes the snapshot.
   claim if is_taken and piece.bare is :snapshot(part) and part.end == part.id.size {
-    @snapshot == old transfer.bytes + piece.bytes
-      and @snapshot.size == part.id.size
+    piece_rules.has_installed(self, plan, old transfer.bytes + piece.bytes, part)
       and tag_of(old transfer.bytes, piece.bytes) == part.id.tag
-      and @entries.is_empty()
-      and plan.has_prefix(@summary.history)
   } else {
     @snapshot == before.snapshot
       and (not is_taken or transfer.bytes == old transfer.bytes + piece.bytes)
   }
 
-  // Entries are only appended after one of the plan's, and have the plan's epochs.
   claim if is_taken and piece.bare is :entries(part) {
-    part.start <= before.summary.end()
-      and part.end <= plan.leader_end
-      and before.summary.epoch_at(part.start - 1) == plan.epoch_at(part.start - 1)
-      and every offset in 0..part.end {
-        @summary.epoch_at(offset)
-          == if offset < part.start {
-            before.summary.epoch_at(offset)
-          } else {
-            plan.epoch_at(offset)
-          }
-      }
+    piece_rules.follows_plan(before.summary, @summary, plan, part)
   }
 
   claim if is_taken and piece.bare is :entries(part) {
-    @summary.end() == part.end
-      and @summary.retained_from == before.summary.retained_from
-      and every offset in @summary.retained_from..part.end {
-        identical(
-          @get(offset),
-          if offset < part.start {
-            before.get(offset)
-          } else {
-            piece.entries.get(offset - part.start)
-          },
-        )
-      }
+    piece_rules.has_appended(before, self, piece.entries, part)
   }
 
   if not transfer.bare.awaits(piece.bare) { return [] }
