@@ -6,6 +6,7 @@ pub module
 // Most arguments come from another server, which mustn't be able to crash this one.
 must not panic
 
+import ./core/action
 import ./core/bare_transfer
 import ./core/fork
 import ./core/history
@@ -46,7 +47,7 @@ pub type Transfer = replica.Transfer
 pub type Piece<T> = replica.Piece<T>
 
 pub type BareTransfer = bare_transfer.BareTransfer
-pub type Action = bare_transfer.Action
+pub type Action = action.Action
 pub type BarePiece = request.BarePiece
 pub type SnapshotId = request.SnapshotId
 pub type SnapshotPart = request.SnapshotPart

@@ -2,37 +2,13 @@
 
 import bytes { Bytes }
 import json { Json }
+import ./action { Action, appends, are_in_order, installs, stores, truncates }
 import ./history { Offset }
 import ./plan { Plan, Refusal, Step }
 import ./request {
   Arrived, BarePiece, EntriesPart, Limit, Position, Request, SnapshotId, SnapshotPart,
 }
 import ./summary { Summary, is_same_log, keeps_committed }
-
-// What the follower has to do to its storage. The summary records all of a call's actions at once,
-// so apart from `store_bytes`, they have to be saved in one atomic write with it.
-pub type Action =
-  // Keep the piece's bytes apart from the log, as start..end of the snapshot that's coming. Drop
-  // any that were stored from `start` on, as they may have been before a restart.
-  | store_bytes(start: Offset, end: Offset)
-  // Drop the abandoned entries, which are all those from `start` on.
-  | truncate(start: Offset, end: Offset)
-  // Replace the whole log with the stored bytes, which are the snapshot of the entries before
-  // `end`.
-  | install_snapshot(end: Offset)
-  // Append the piece's entries.
-  | append(start: Offset, end: Offset)
-
-Action is Shown {
-  fn text(self) -> Text {
-    match self {
-      :store_bytes(start, end) => "store bytes {start}..{end}"
-      :truncate(start, end) => "truncate {start}..{end}"
-      :install_snapshot(end) => "install a snapshot of 0..{end}"
-      :append(start, end) => "append {start}..{end}"
-    }
-  }
-}
 
 // A transfer for a follower with its own storage. It holds no values, and none of a snapshot's
 // bytes.
@@ -150,7 +126,7 @@ pub fn BareTransfer.receive(edit self, piece: BarePiece, edit follower: Summary)
   // The cut is made once, and that's the only time that the storage is told to truncate.
   claim if (old self).has_cut() { @has_cut() }
   claim if succeeds {
-    result.any(action => action is :truncate(_, _))
+    truncates(result)
       == (@has_cut() and not (old self).has_cut() and @plan.fork.shared < @plan.fork.end)
   }
 
@@ -168,8 +144,14 @@ pub fn BareTransfer.receive(edit self, piece: BarePiece, edit follower: Summary)
   }
 
   claim if succeeds {
-    result.any(action => action is :install_snapshot(_))
-      == (is_taken and piece is :snapshot(part) and part.end == part.id.size)
+    installs(result) == (is_taken and piece is :snapshot(part) and part.end == part.id.size)
+  }
+
+  // The bytes or the entries of a piece that's taken reach the storage, once.
+  claim if succeeds {
+    are_in_order(result)
+      and stores(result) == (is_taken and piece is :snapshot(_))
+      and appends(result) == (is_taken and piece is :entries(_))
   }
 
   // A log stays in step. Whatever has happened to it, it's in step if this piece is the last.
@@ -255,6 +237,8 @@ fn BareTransfer.receive_entries(
 
 // Records the plan's truncation and its snapshot, and returns them as actions.
 fn cut(plan: Plan, edit follower: Summary) -> List<Action> fails Refusal {
+  claim if succeeds { are_cut_of(result, plan) }
+
   // The epochs agreed when the transfer started. If they don't now, the follower's log has changed.
   plan.prepare(edit follower) catch :unrelated_logs(_) { fail Refusal.stale }
 
@@ -266,6 +250,18 @@ fn action_at_cut(step: Step) -> Action? {
     :truncate(start, end) => :truncate(start, end)
     :install_snapshot(end) => :install_snapshot(end)
     :catch_up(_, _) => none  // Each piece appends its own entries.
+  }
+}
+
+// The actions are just the plan's truncation and then its snapshot, whichever it has.
+spec fn are_cut_of(actions: [Action], plan: Plan) -> Bool {
+  truncate = Action.truncate(plan.fork.shared, plan.fork.end)
+  install = Action.install_snapshot(plan.catch_up_from())
+  match (plan.fork.shared < plan.fork.end, plan.snapshot is not none) {
+    (true, true) => actions == [truncate, install]
+    (true, false) => actions == [truncate]
+    (false, true) => actions == [install]
+    (false, false) => actions.is_empty()
   }
 }
 

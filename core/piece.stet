@@ -80,6 +80,12 @@ fn identify(snapshot: [u8], request: Request) -> SnapshotId {
   SnapshotId { size: snapshot.size, tag }
 }
 
+// Fails if this piece ends a snapshot, and the `earlier` bytes and its own don't match the tag.
+fn Piece.check_hash(self, earlier: [u8]) fails Refusal {
+  :snapshot(part) = @bare else return
+  if part.is_last() and tag_of(earlier, @bytes) != part.id.tag { fail :stale }
+}
+
 // The tag of the snapshot that has these bytes, and then the rest.
 fn tag_of(bytes: [u8], rest: [u8]) -> List<u8> {
   var hash = Sha256.new()

@@ -13,6 +13,7 @@ import ./bare_transfer { BareTransfer }
 import ./deques
 import ./fork { Fork }
 import ./history { AppendError, Epoch, Offset }
+import ./in_memory { update_entries, update_snapshot }
 import ./piece_rules
 import ./plan { Plan, Refusal, find_checked_fork }
 import ./request { BarePiece, Limit, Request, SnapshotId }

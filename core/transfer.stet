@@ -1,4 +1,5 @@
-// Carries out a plan on a Replica, piece by piece.
+// Carries out a plan on a Replica, piece by piece. A BareTransfer decides what to do, and the
+// Replica takes its actions, as a server with its own storage would.
 
 part of replica
 
@@ -46,9 +47,9 @@ pub fn Replica.start_transfer(edit self, take plan: Plan) -> (Transfer, List<Ent
 
   claim if succeeds and result.0.is_finished() { @summary.end() == shared }
 
-  (bare, _) = BareTransfer.start(plan, edit @summary)
-  abandoned_count = if bare.has_cut() { bare.plan.abandoned_count() } else { 0 }
-  (Transfer { bare, bytes: [] }, deques.take_last(edit @entries, abandoned_count))
+  (bare, actions) = BareTransfer.start(plan, edit @summary)
+  abandoned = update_entries(edit @entries, bare.plan, actions, [])
+  (Transfer { bare, bytes: [] }, abandoned)
 }
 
 // Returns the abandoned entries, if this is the piece that cuts them. A piece that doesn't start
@@ -95,34 +96,17 @@ pub fn Replica.receive(edit self, edit transfer: Transfer, piece: Piece<T>) -> L
   }
 
   if not transfer.bare.awaits(piece.bare) { return [] }
-  if piece.bare is :snapshot(part) and part.is_last() {
-    if tag_of(transfer.bytes, piece.bytes) != part.id.tag { fail :stale }
-  }
+  piece.check_hash(transfer.bytes)
 
-  had_cut = transfer.bare.has_cut()
-  _ = transfer.bare.receive(piece.bare, edit @summary)
-  transfer.bytes.extend(piece.bytes)
-
-  var abandoned = List<Entry<T>>()
-  if transfer.bare.has_cut() and not had_cut {
-    abandoned = deques.take_last(edit @entries, transfer.bare.plan.abandoned_count())
-    if piece.bare is :snapshot(_) {
-      @snapshot = replace(edit transfer.bytes, [])
-      @entries.clear()
-    }
-  }
+  actions = transfer.bare.receive(piece.bare, edit @summary)
 
   // These steps only make the proof quicker, which an importer's release may have to repeat.
-  prove @summary.retained_from + @entries.size + piece.entries.size == @summary.end()
-  prove every i, entry in @entries { @summary.epoch_at(@summary.retained_from + i) == entry.epoch }
   prove if piece.bare is :entries(part) {
     every i, entry in piece.entries { part.epochs.epoch_at(i) == entry.epoch }
   }
 
-  prove every i, entry in piece.entries {
-    @summary.epoch_at(@summary.retained_from + @entries.size + i) == entry.epoch
-  }
+  prove every i, entry in piece.entries { @summary.epoch_at(piece.range().0 + i) == entry.epoch }
 
-  deques.extend(edit @entries, piece.entries)
-  abandoned
+  update_snapshot(edit @snapshot, edit transfer.bytes, actions, piece.bytes)
+  update_entries(edit @entries, transfer.plan(), actions, piece.entries)
 }
