@@ -1,5 +1,5 @@
 // Claims that span several calls, with a part for each subject. This module is only here for its
-// proofs, and the package's users can't import it.
+// proofs, and the package's users can't import it. REFERENCE.md names the proof of each rule.
 
 part proved/atomic_writes, proved/own_storage, proved/patches, proved/seeding, proved/transfers
 

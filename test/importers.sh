@@ -19,16 +19,19 @@ release_and_run() {
   out/main
 }
 
-# The nth example in README.md, and the output that's shown below it.
-example() { awk -v n="$1" '/^```/ { inside = /stet/ && ++seen == n; next } inside' "$package/README.md"; }
+# The nth example on a page, and the output that's shown below it.
+example() { awk -v n="$1" '/^```/ { inside = /stet/ && ++seen == n; next } inside' "$2"; }
 shown() {
   awk -v n="$1" '/^```stet/ { seen++ } /^```/ { inside = !inside }
-    seen == n && !inside && sub(/^    /, "")' "$package/README.md"
+    seen == n && !inside && sub(/^    /, "")' "$2"
 }
 
-for n in 1 2 3 4 5; do
-  example $n | release_and_run > printed
-  shown $n | diff - printed
+for page in "$package/README.md" "$package/REFERENCE.md"; do
+  count=$(grep -c '^```stet' "$page")  # This fails if there's no example.
+  for n in $(seq "$count"); do
+    example "$n" "$page" | release_and_run > printed
+    shown "$n" "$page" | diff - printed
+  done
 done
 
 # A program that calls every generic function, with a type of its own.
