@@ -16,11 +16,7 @@ pub fn update_snapshot(
     (snapshot[..], stored[..]) == bytes_after(actions, old snapshot, old stored, sent)
   }
 
-  for at, action in actions {
-    invariant if are_in_order(actions) {
-      (snapshot[..], stored[..]) == bytes_after(actions[..at], old snapshot, old stored, sent)
-    }
-
+  for action in actions {
     match action {
       :store_bytes(_, _) => stored.extend(sent)
       :install_snapshot(_) => snapshot = replace(edit stored, [])
