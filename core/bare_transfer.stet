@@ -125,6 +125,7 @@ pub fn BareTransfer.receive(edit self, piece: BarePiece, edit follower: Summary)
 
   // The cut is made once, and that's the only time that the storage is told to truncate.
   claim if (old self).has_cut() { @has_cut() }
+  claim if @has_cut() and not (old self).has_cut() { @plan.fits(before) }
   claim if succeeds {
     truncates(result)
       == (@has_cut() and not (old self).has_cut() and @plan.fork.shared < @plan.fork.end)

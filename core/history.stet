@@ -127,6 +127,7 @@ internal fn History.prefix(self, end: Offset) -> History {
   require end <= @end()
   claim result.end() == end
   claim every offset in 0..end { result.epoch_at(offset) == @epoch_at(offset) }
+  claim every offset in 0..end { result.run_at(offset)?.start == @run_at(offset)?.start }
 
   if end == 0 { return History.new() }
   last = @runs.partition_point(run => run.end < end)
