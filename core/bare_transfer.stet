@@ -148,11 +148,25 @@ pub fn BareTransfer.receive(edit self, piece: BarePiece, edit follower: Summary)
     installs(result) == (is_taken and piece is :snapshot(part) and part.end == part.id.size)
   }
 
+  claim if succeeds and installs(result) {
+    follower.retained_from == follower.end() and @plan.has_prefix(follower.history)
+  }
+
   // The bytes or the entries of a piece that's taken reach the storage, once.
   claim if succeeds {
     are_in_order(result)
       and stores(result) == (is_taken and piece is :snapshot(_))
       and appends(result) == (is_taken and piece is :entries(_))
+  }
+
+  // The summary ends where a piece of entries does, and has the piece's epochs.
+  claim if is_taken and piece is :entries(part) {
+    follower.retained_from == before.retained_from
+      and follower.end() == part.end
+      and before.end() == if (old self).has_cut() { part.start } else { @plan.fork.end }
+      and every offset in part.start..part.end {
+        follower.epoch_at(offset) == part.epochs.epoch_at(offset - part.start)
+      }
   }
 
   // A log stays in step. Whatever has happened to it, it's in step if this piece is the last.
@@ -229,6 +243,12 @@ fn BareTransfer.receive_entries(
     if follower.history.last_epoch() != @plan.epoch_at(part.start - 1) { fail :stale }
     if part.end == @plan.leader_end and not @plan.shares_whole_log(follower.history) { fail :stale }
   }
+
+  // The checks above leave a log that these entries can follow.
+  prove follower.end() == part.start
+  prove follower.history.last_epoch() == @plan.epoch_at(part.start - 1)
+  prove part.epochs.epoch_at(0) == @plan.epoch_at(part.start)
+  prove part.epochs.can_follow(follower.history)
 
   follower.extend(part.epochs)
   @position = :entries(part.end)

@@ -70,6 +70,7 @@ pub fn Replica.apply(edit self, patch: Patch<T>) -> Repair<T> fails Refusal {
     }
   }
 
+  claim if succeeds { patch.plan.has_prefix(@summary.history) }
   claim if succeeds {
     @summary.committed == max(old @summary.committed, patch.plan.leader_committed)
   }
