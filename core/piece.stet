@@ -62,7 +62,7 @@ pub fn Replica.piece_for(self, request: Request) -> Piece<T> fails Refusal {
   }
 }
 
-// The claims prove that the range is there. Indexing would stop an importer's release.
+// The claims prove that the range is there. Indexing would leave a guard in an importer's program.
 fn bytes_between(snapshot: [u8], start: Offset, end: Offset) -> List<u8> {
   proved require start <= end <= snapshot.size
 

@@ -51,7 +51,7 @@ Refusal is Shown {
 
 // `snapshot` and `kept` are one history in two shapes, since both fields are public, and are saved
 // and sent. Code reads that history by `history_before_catch_up`. Only the claims below spell it
-// out, since an importer's release fails if they call that method on a plan that's being read.
+// out, since `stet add` can't prove the package for an importer if they call that method.
 pub type Plan {
   pub readonly fork: Fork,
   // If the follower needs the leader's snapshot, this is the history of the entries in it.
